@@ -1,0 +1,56 @@
+// voter --listen HOST:PORT --config FILE [--data DIR]
+//
+// Votes on the results of three redundant controllers. README.md describes the protocol.
+import cli
+import net
+import settings
+import system
+import tasks
+import server/config
+import server/listener
+import server/rules
+import server/saved_state
+import server/saved_state_disk
+import ./plant { Plant }
+import ./state { database }
+import ./talk
+
+data Options {
+  listen: net.Address,  // where the controllers connect
+  config: cli.File,     // the JSON file that describes the plant
+  data: cli.File?,      // the folder that holds the results (data by default)
+}
+
+Options is cli.Cli { config as "--config" }
+
+const bad_setting: u8 = 2
+
+// The exit code is 2 for a bad setting, 3 if the data is in use, 4 if it's damaged, and 1 for any
+// other failure.
+fn main() {
+  system.private_file_modes()  // so that this machine's other users can't read what it saves
+  options = cli.read<Options>("voter")
+  plant = settings.json_file<Plant>(options.config.path())
+  if plant.problem() is some(problem) { fail config.exit_error(bad_setting, problem) }
+
+  data: Path = options.data?.path() else "data"
+  with saved_state.Store = saved_state_disk.open_in(database, data) {
+    if not database.change(rules.no_caller(), (state, _) => state.set_up(plant)) {
+      fail config.exit_error(bad_setting, "the data is from another config, so use a new folder")
+    }
+
+    database.upkeep().run(() => serve(options.listen))
+  }
+}
+
+fn serve(address: net.Address) {
+  has_listened = listener.serve(
+    address.host,
+    address.port,
+    talk.options,
+    port => Console.line("listening on {address.line_with_port(port)}"),
+    connection => talk.handle_connection(edit connection),
+    talk.send_goodbye,
+  )
+  if not has_listened { tasks.quit(1) }
+}

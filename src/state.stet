@@ -1,0 +1,37 @@
+// What's saved: the voter, and every result that it has published.
+import server/saved_state
+import server/store
+import ./plant { Plant }
+import ./voter { Cycle, Result, Voter }
+
+pub type State {
+  voter: Voter? = none,  // This is none only until main has called `set_up` for the first time.
+  results: store.Table<Cycle, Result, store.OnDisk> = store.Table(),
+}
+
+pub State is store.Tables
+
+pub const database = saved_state.Database<State>.new()
+
+pub State is saved_state.Stored {
+  // This runs after every change, and nothing is saved if a rule is broken.
+  fn rules(before: State, after: State, edit tx: saved_state.Tx) {
+    results_are_fixed = after.results.all_old_rows(before.results, _ => false)
+    tx.guard_rule("a published result is never changed or removed", results_are_fixed)
+  }
+}
+
+// Starts a run in a new store. Returns false if the store holds the run of a different plant, whose
+// results would be misread with this one's names.
+pub fn State.set_up(edit self, plant: Plant) -> Bool {
+  if @voter is some(existing) { return existing.plant == plant }
+
+  created = Voter(plant)
+  @results.insert(created.latest.cycle, created.latest)
+  @voter = created
+  true
+}
+
+pub fn State.current(self) -> read Voter { @voter else panic("main sets up the voter first") }
+
+pub fn State.result(self, cycle: Cycle) -> Result? { @results.get(cycle) }
