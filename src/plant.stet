@@ -60,3 +60,8 @@ pub fn Plant.safe_state(self) -> Values {
     valves: @valves.map(valve => valve.safe),
   }
 }
+
+// Whether there's exactly one value for each point.
+pub fn Plant.fits(self, values: Values) -> Bool {
+  values.pressures.size == @pressures.size and values.valves.size == @valves.size
+}
