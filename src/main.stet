@@ -1,4 +1,4 @@
-// voter --listen HOST:PORT --config FILE [--data DIR]
+// TOKENS=A:TOKEN,B:TOKEN,C:TOKEN voter --listen HOST:PORT --config FILE [--data DIR]
 //
 // Votes on the results of three redundant controllers. README.md describes the protocol.
 import cli
@@ -11,6 +11,7 @@ import server/listener
 import server/rules
 import server/saved_state
 import server/saved_state_disk
+import ./channel { Channel }
 import ./plant { Plant }
 import ./state { database }
 import ./talk
@@ -32,6 +33,7 @@ fn main() {
   options = cli.read<Options>("voter")
   plant = settings.json_file<Plant>(options.config.path())
   if plant.problem() is some(problem) { fail config.exit_error(bad_setting, problem) }
+  tokens = read_tokens()
 
   data: Path = options.data?.path() else "data"
   with saved_state.Store = saved_state_disk.open_in(database, data) {
@@ -39,17 +41,26 @@ fn main() {
       fail config.exit_error(bad_setting, "the data is from another config, so use a new folder")
     }
 
-    database.upkeep().run(() => serve(options.listen))
+    database.upkeep().run(() => serve(options.listen, tokens))
   }
 }
 
-fn serve(address: net.Address) {
+fn read_tokens() -> config.Tokens {
+  tokens = config.tokens_from_env("TOKENS")
+  if not Channel.all.all(channel => tokens.has(channel.label)) {
+    fail config.exit_error(bad_setting, "TOKENS needs a token for each of A, B and C")
+  }
+
+  tokens
+}
+
+fn serve(address: net.Address, tokens: config.Tokens) {
   has_listened = listener.serve(
     address.host,
     address.port,
     talk.options,
     port => Console.line("listening on {address.line_with_port(port)}"),
-    connection => talk.handle_connection(edit connection),
+    connection => talk.handle_connection(edit connection, tokens),
     talk.send_goodbye,
   )
   if not has_listened { tasks.quit(1) }

@@ -1,5 +1,5 @@
 // These tests run the real main on a simulated network, disk and clock.
-import server/scenarios { checkpoint, run_command, send_sigterm, write_bytes, write_file }
+import server/scenarios { checkpoint, run_command, send_sigterm, start, write_bytes, write_file }
 
 with scenarios
 
@@ -13,14 +13,31 @@ const plant_json = """
   """
 
 const arguments = "--listen 127.0.0.1:8090 --config plant.json"
+const clients = ["A", "B", "C", "observer"]
 
+fn token(name: Str) -> Text { "the-secret-token-of-{name}" }
+
+fn tokens_setting(names: [Str]) -> Text {
+  "TOKENS=" + names.map(name => "{name}:{token(name)}").join(",")
+}
+
+// Runs a scenario in which each of `clients` has signed in on a connection with its own name.
 fn with_server(scenario: fn()) {
   scenarios.run(
     main,
-    settings: arguments.words().list(),
+    settings: arguments.words().list() + [tokens_setting(clients)[..]],
     files: [("plant.json", plant_json)],
-    scenario,
+    () => {
+      sign_in_all()
+      scenario()
+    },
   )
+}
+
+fn sign_in_all() {
+  for name in clients {
+    expect send(name, "HELLO {token(name)}").starts_with("RESULT ")
+  }
 }
 
 // Sends a request on the named connection, which stays open. Returns the reply, which is empty if
@@ -31,16 +48,41 @@ fn send(connection: Str, request: Str) -> Text {
 
 test "a new voter starts in the safe state" {
   with_server(() => {
-    expect send("client", "RESULT 0") == "RESULT 0 p=0 v=closed"
-    expect send("client", "RESULT 1") == "ERR pending"
-    expect send("client", "RESULT -1") == "ERR syntax"
+    expect send("A", "RESULT 0") == "RESULT 0 p=0 v=closed"
+    expect send("A", "RESULT 1") == "ERR pending"
+    expect send("A", "RESULT -1") == "ERR syntax"
+  })
+}
+
+test "a client has to begin with a valid token" {
+  with_server(() => {
+    first_line = each("HELLO the-secret-token-of-D", "HELLO", "STATUS", "")
+    reply = write_bytes("stranger", "{first_line}\nSTATUS\n", 1s)
+    expect reply.bytes() == "ERR denied\n"
+    expect reply.is_closed()
+  })
+}
+
+test "a client that has signed in may stay silent" {
+  with_server(() => {
+    scenarios.wait(1h, jumps: 10)
+    expect send("A", "STATUS").starts_with("RESULT 0 ")
+  })
+}
+
+test "the voter won't start without a token for each channel" {
+  with_server(() => {
+    send_sigterm()
+    since = checkpoint()
+    start([tokens_setting(["A", "B"])])
+    expect since.exit_codes() == [2]
   })
 }
 
 test "a line that isn't a command, or is too long, closes the connection" {
   with_server(() => {
     (line, expected) = each(("NOPE", "ERR unknown\n"), ("x".repeat(70_000), "ERR long\n"))
-    reply = write_bytes("client", "{line}\nRESULT 0\n", 1s)
+    reply = write_bytes("A", "{line}\nRESULT 0\n", 1s)
     expect reply.bytes() == expected
     expect reply.is_closed()
   })
@@ -65,7 +107,6 @@ test "the voter won't start on a bad config, or on another config's data" {
 
 test "a shutdown doesn't wait for an idle client" {
   with_server(() => {
-    expect send("client", "RESULT 1") == "ERR pending"
     since = checkpoint()
     send_sigterm()
     expect since.exit_codes() == [0]

@@ -5,13 +5,20 @@ import ./voter { Cycle, Result }
 
 pub const max_line_size = 64 << 10
 
-pub type Request = result(Cycle)
+pub type Request = status | result(Cycle)
+
+// Returns the token from a connection's first line.
+pub fn parse_hello(line: [u8]) -> Text? {
+  ["HELLO", token] = (try line.utf8()).words().list()[..] else return none
+  token
+}
 
 pub fn parse(line: [u8]) -> Request {
   text = line.utf8() else fail Refusal.unknown
   match text.words().list()[..] {
+    ["STATUS"] => :status
     ["RESULT", cycle] => :result(parse_cycle(cycle))
-    ["RESULT", ..] => fail Refusal.syntax
+    ["HELLO" | "STATUS" | "RESULT", ..] => fail Refusal.syntax
     else => fail Refusal.unknown
   }
 }

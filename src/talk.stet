@@ -1,20 +1,28 @@
 // Handles one connection. A reply shows only what's safely on disk.
 import error
 import net
+import server/auth_throttle
+import server/config
 import server/listener
 import server/store
-import ./protocol
+import ./protocol { Request }
 import ./refusal { Refusal }
 import ./state { database }
 import ./voter { Cycle }
 
-pub const options: listener.Options = listener.Options { shutdown_timeout: 4s }
+pub const options: listener.Options = listener.Options { read_timeout: 30s, shutdown_timeout: 4s }
 
-pub fn handle_connection(edit connection: listener.Connection) {
+pub fn handle_connection(edit connection: listener.Connection, tokens: config.Tokens) {
+  connection.mark_idle()  // A shutdown doesn't wait for a connection that is between requests.
+  _name =
+    sign_in(edit connection, tokens) else return connection.send(protocol.format_refusal(:denied))
+
+  connection.idle_timeout = forever  // A bench may stand still. TCP keepalive drops a dead client.
+  connection.send(status())
   loop {
-    connection.mark_idle()  // A shutdown doesn't wait for a connection that is between requests.
+    connection.mark_idle()
     line = connection.read_line(protocol.max_line_size)
-    reply = respond(line) catch e {
+    reply = respond(protocol.parse(line)) catch e {
       match e {
         // The client may be speaking another protocol, so its later lines mustn't run as commands.
         Refusal(:unknown) => return connection.send(protocol.format_refusal(:unknown))
@@ -38,10 +46,25 @@ pub fn send_goodbye(socket: net.Conn, reason: listener.EndReason) {
   }
 }
 
-fn respond(line: [u8]) -> Text {
-  match protocol.parse(line) {
+// Returns the name that the client's token belongs to.
+fn sign_in(edit connection: listener.Connection, tokens: config.Tokens) -> Text? {
+  token = try protocol.parse_hello(connection.read_line(protocol.max_line_size))
+  match auth_throttle.verify_token_text(connection.socket, token, tokens) {
+    :valid(name) => name
+    :invalid | :try_later => none
+  }
+}
+
+fn respond(request: Request) -> Text {
+  match request {
+    :status => status()
     :result(cycle) => report(cycle)
   }
+}
+
+fn status() -> Text {
+  saved = database.state()
+  protocol.format_reply(saved.current().plant, saved.current().latest)
 }
 
 fn report(cycle: Cycle) -> Text {
