@@ -1,4 +1,5 @@
 // These tests run the real main on a simulated network, disk and clock.
+import tasks
 import server/scenarios { checkpoint, run_command, send_sigterm, start, write_bytes, write_file }
 
 with scenarios
@@ -48,9 +49,46 @@ fn send(connection: Str, request: Str) -> Text {
 
 test "a new voter starts in the safe state" {
   with_server(() => {
-    expect send("A", "RESULT 0") == "RESULT 0 p=0 v=closed"
+    expect send("A", "RESULT 0") == "RESULT 0 safe p=0 v=closed"
     expect send("A", "RESULT 1") == "ERR pending"
     expect send("A", "RESULT -1") == "ERR syntax"
+  })
+}
+
+// Has A, B and C submit these values at the same time, and returns their replies.
+fn submit_together(cycle: Int, values: [Str]) -> List<Text> {
+  tasks.map_index(values.size, i => send(clients[i], "SUBMIT {cycle} {values[i]}"))
+}
+
+test "channels that submit at once all get the same result" {
+  with_server(() => {
+    replies = simulate(only: [], () => {
+      submit_together(1, ["p=50 v=open", "v=open p=50.250", "p=51 v=closed"])
+    })
+
+    for reply in replies + [send("observer", "RESULT 1")] {
+      expect reply == "RESULT 1 triple p=50.25 v=open"
+    }
+  })
+}
+
+test "a published result outlasts late values, later cycles and a power failure" {
+  with_server(() => {
+    published = submit_together(1, ["p=50 v=open", "p=50 v=open", "p=50 v=open"])[0]
+    _ = submit_together(2, ["p=60 v=open", "p=60 v=open", "p=60 v=open"])
+    expect submit_together(1, ["p=9 v=open", "p=9 v=open", "p=9 v=open"]).all(r => r == published)
+
+    scenarios.power_loss()
+    start([])
+    expect send("after", "HELLO {token("observer")}") == "RESULT 2 triple p=60 v=open"
+    expect send("after", "RESULT 1") == published
+  })
+}
+
+test "a channel can't run ahead, and an observer can't submit" {
+  with_server(() => {
+    expect send("A", "SUBMIT 2 p=50 v=open") == "ERR early"
+    expect send("observer", "SUBMIT 1 p=50 v=open") == "ERR observer"
   })
 }
 

@@ -1,11 +1,11 @@
 // Reads requests and writes replies. README.md describes the protocol.
-import ./plant { Plant, Values }
+import ./plant { Amount, Plant, Position, Pressure, Values }
 import ./refusal { Refusal }
-import ./voter { Cycle, Result }
+import ./voter { Ballot, Cycle, Result }
 
 pub const max_line_size = 64 << 10
 
-pub type Request = status | result(Cycle)
+pub type Request = status | result(Cycle) | submit(Ballot)
 
 // Returns the token from a connection's first line.
 pub fn parse_hello(line: [u8]) -> Text? {
@@ -13,20 +13,48 @@ pub fn parse_hello(line: [u8]) -> Text? {
   token
 }
 
-pub fn parse(line: [u8]) -> Request {
+pub fn parse(plant: Plant, line: [u8]) -> Request {
   text = line.utf8() else fail Refusal.unknown
-  match text.words().list()[..] {
+  words = text.words().list()
+  match words[..] {
     ["STATUS"] => :status
     ["RESULT", cycle] => :result(parse_cycle(cycle))
-    ["HELLO" | "STATUS" | "RESULT", ..] => fail Refusal.syntax
+    ["SUBMIT", cycle, ..] =>
+      :submit(Ballot { cycle: parse_cycle(cycle), values: parse_values(plant, words[2..]) })
+    ["HELLO" | "STATUS" | "RESULT" | "SUBMIT", ..] => fail Refusal.syntax
     else => fail Refusal.unknown
   }
 }
 
 fn parse_cycle(word: Str) -> Cycle { word.parse_digits(10) else fail Refusal.syntax }
 
+// Reads one `name=value` for each of the plant's points, in any order.
+fn parse_values(plant: Plant, words: [Str]) -> Values {
+  var given = Map<Text, Text>()
+  for word in words {
+    (name, value) = word.cut('=')
+    given[name] = value else fail Refusal.syntax
+  }
+
+  // With the count right and every point present, no name can be repeated or unknown.
+  if words.size != plant.pressures.size + plant.valves.size { fail Refusal.points }
+  Values {
+    pressures: plant.pressures.map(gauge => parse_pressure(value_of(given, gauge.name))),
+    valves: plant.valves.map(valve => parse_position(value_of(given, valve.name))),
+  }
+}
+
+fn value_of(given: Map<Text, Text>, name: Str) -> Text { given.get(name) else fail Refusal.points }
+
+fn parse_pressure(word: Str) -> Pressure {
+  Pressure.of(Amount.read(word) else fail Refusal.syntax) else fail Refusal.syntax
+}
+
+fn parse_position(word: Str) -> Position { Position.from_name(word) else fail Refusal.syntax }
+
 pub fn format_reply(plant: Plant, result: Result) -> Text {
-  "RESULT {result.cycle} {format_values(plant, result.values)}\n"
+  basis = if result.outcome.rules is some(rules) { rules.name } else { "safe" }
+  "RESULT {result.cycle} {basis} {format_values(plant, result.outcome.values)}\n"
 }
 
 pub fn format_refusal(refusal: Refusal) -> Text { "ERR {refusal.name}\n" }

@@ -1,6 +1,10 @@
 // Why a request was refused. The client gets "ERR" and the case's name.
 pub type Refusal =
-  | unknown  // There's no such command.
-  | denied   // The first line wasn't HELLO with a valid token.
-  | syntax   // An argument is missing, malformed or out of range.
-  | pending  // The cycle has no result yet.
+  | unknown   // There's no such command.
+  | denied    // The first line wasn't HELLO with a valid token.
+  | observer  // The token isn't a channel's, so it may only read.
+  | syntax    // An argument is missing, malformed or out of range.
+  | points    // The values don't name each of the plant's points exactly once.
+  | early     // The cycle before this one has no result yet.
+  | conflict  // The channel has already submitted other values for this cycle.
+  | pending   // The cycle has no result yet.

@@ -1,7 +1,9 @@
 // What's saved: the voter, and every result that it has published.
+import server/rules
 import server/saved_state
 import server/store
 import ./plant { Plant }
+import ./refusal { Refusal }
 import ./voter { Cycle, Result, Voter }
 
 pub type State {
@@ -35,3 +37,29 @@ pub fn State.set_up(edit self, plant: Plant) -> Bool {
 pub fn State.current(self) -> read Voter { @voter else panic("main sets up the voter first") }
 
 pub fn State.result(self, cycle: Cycle) -> Result? { @results.get(cycle) }
+
+// Edits the voter, and keeps the result that it published, if any.
+fn State.edit_voter(edit self, step: fn(edit Voter) fails Refusal) {
+  edit current = @voter else panic("main sets up the voter first")
+  last_cycle = current.latest.cycle
+  step(edit current)
+  if current.latest.cycle != last_cycle { @results.insert(current.latest.cycle, current.latest) }
+}
+
+// Returns once the step is on disk.
+pub fn change_voter(step: pure fn(edit Voter) fails Refusal) {
+  database.change(rules.no_caller(), (state, _) => state.edit_voter(step))
+}
+
+// Waits until `test` is true of the saved voter. Returns false if the time ran out first, or if the
+// task was canceled.
+pub fn wait_until(timeout: Duration, test: pure fn(Voter) -> Bool) -> Bool {
+  started = Clock.monotonic()
+  loop {
+    news = database.watch(state => test(state.current()))
+    if test(database.state().current()) { return true }
+
+    time_left = timeout - (Clock.monotonic() - started)
+    if not news.key.wait_until(time_left, () => news.is_due()) { return false }
+  }
+}

@@ -5,24 +5,29 @@ import server/auth_throttle
 import server/config
 import server/listener
 import server/store
-import ./protocol { Request }
+import ./channel { Channel }
+import ./protocol
 import ./refusal { Refusal }
 import ./state { database }
-import ./voter { Cycle }
+import ./voter { Ballot, Cycle }
+
+const patience = 5s  // How long a SUBMIT waits for its result.
 
 pub const options: listener.Options = listener.Options { read_timeout: 30s, shutdown_timeout: 4s }
 
 pub fn handle_connection(edit connection: listener.Connection, tokens: config.Tokens) {
   connection.mark_idle()  // A shutdown doesn't wait for a connection that is between requests.
-  _name =
+  name =
     sign_in(edit connection, tokens) else return connection.send(protocol.format_refusal(:denied))
+  own_channel = channel.with_label(name)
 
   connection.idle_timeout = forever  // A bench may stand still. TCP keepalive drops a dead client.
   connection.send(status())
+  connection.flush()
   loop {
     connection.mark_idle()
     line = connection.read_line(protocol.max_line_size)
-    reply = respond(protocol.parse(line)) catch e {
+    reply = respond(own_channel, line) catch e {
       match e {
         // The client may be speaking another protocol, so its later lines mustn't run as commands.
         Refusal(:unknown) => return connection.send(protocol.format_refusal(:unknown))
@@ -35,6 +40,7 @@ pub fn handle_connection(edit connection: listener.Connection, tokens: config.To
     }
 
     connection.send(reply)
+    connection.flush()  // The next request may wait for its cycle, and mustn't hold this back.
   }
 }
 
@@ -55,11 +61,22 @@ fn sign_in(edit connection: listener.Connection, tokens: config.Tokens) -> Text?
   }
 }
 
-fn respond(request: Request) -> Text {
+fn respond(own_channel: Channel?, line: [u8]) -> Text {
+  request = protocol.parse(database.state().current().plant, line)
   match request {
     :status => status()
     :result(cycle) => report(cycle)
+    :submit(ballot) => submit(own_channel else fail Refusal.observer, ballot)
   }
+}
+
+fn submit(from: Channel, ballot: Ballot) -> Text {
+  state.change_voter(voter => voter.submit(from, ballot))
+  if not state.wait_until(patience, voter => voter.latest.cycle >= ballot.cycle) {
+    fail Refusal.pending
+  }
+
+  report(ballot.cycle)
 }
 
 fn status() -> Text {
@@ -68,8 +85,8 @@ fn status() -> Text {
 }
 
 fn report(cycle: Cycle) -> Text {
-  store.read_state(database.state(), state => {
-    result = state.result(cycle) else fail Refusal.pending
-    protocol.format_reply(state.current().plant, result)
+  store.read_state(database.state(), saved => {
+    result = saved.result(cycle) else fail Refusal.pending
+    protocol.format_reply(saved.current().plant, result)
   })
 }
