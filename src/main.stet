@@ -1,4 +1,4 @@
-// TOKENS=A:TOKEN,B:TOKEN,C:TOKEN voter --listen HOST:PORT --config FILE [--data DIR]
+// TOKENS=A:TOKEN,B:TOKEN,C:TOKEN voter --listen HOST:PORT --config FILE [--data DIR] [--timeout 1s]
 //
 // Votes on the results of three redundant controllers. README.md describes the protocol.
 import cli
@@ -15,11 +15,13 @@ import ./channel { Channel }
 import ./plant { Plant }
 import ./state { database }
 import ./talk
+import ./timer
 
 data Options {
-  listen: net.Address,  // where the controllers connect
-  config: cli.File,     // the JSON file that describes the plant
-  data: cli.File?,      // the folder that holds the results (data by default)
+  listen: net.Address,     // where the controllers connect
+  config: cli.File,        // the JSON file that describes the plant
+  data: cli.File?,         // the folder that holds the results (data by default)
+  timeout: Duration = 1s,  // how long a cycle waits for the other channels after the first
 }
 
 Options is cli.Cli { config as "--config" }
@@ -31,6 +33,7 @@ const bad_setting: u8 = 2
 fn main() {
   system.private_file_modes()  // so that this machine's other users can't read what it saves
   options = cli.read<Options>("voter")
+  if options.timeout <= 0s { fail cli.invalid("voter", "--timeout must be more than 0") }
   plant = settings.json_file<Plant>(options.config.path())
   if plant.problem() is some(problem) { fail config.exit_error(bad_setting, problem) }
   tokens = read_tokens()
@@ -41,7 +44,7 @@ fn main() {
       fail config.exit_error(bad_setting, "the data is from another config, so use a new folder")
     }
 
-    database.upkeep().run(() => serve(options.listen, tokens))
+    database.upkeep().run(() => serve(options.listen, tokens, options.timeout))
   }
 }
 
@@ -54,14 +57,15 @@ fn read_tokens() -> config.Tokens {
   tokens
 }
 
-fn serve(address: net.Address, tokens: config.Tokens) {
+fn serve(address: net.Address, tokens: config.Tokens, timeout: Duration) {
   has_listened = listener.serve(
     address.host,
     address.port,
     talk.options,
     port => Console.line("listening on {address.line_with_port(port)}"),
-    connection => talk.handle_connection(edit connection, tokens),
+    connection => talk.handle_connection(edit connection, tokens, timeout),
     talk.send_goodbye,
+    background: () => timer.run(timeout),
   )
   if not has_listened { tasks.quit(1) }
 }

@@ -47,6 +47,9 @@ fn send(connection: Str, request: Str) -> Text {
   write_bytes(connection, "{request}\n", 10s).bytes().utf8_lossy().trim_end()
 }
 
+// Sends a request without waiting for its reply.
+fn post(connection: Str, request: Str) { _ = write_bytes(connection, "{request}\n", 10ms) }
+
 test "a new voter starts in the safe state" {
   with_server(() => {
     expect send("A", "RESULT 0") == "RESULT 0 safe p=0 v=closed"
@@ -82,6 +85,42 @@ test "a published result outlasts late values, later cycles and a power failure"
     start([])
     expect send("after", "HELLO {token("observer")}") == "RESULT 2 triple p=60 v=open"
     expect send("after", "RESULT 1") == published
+  })
+}
+
+test "after the timeout, two channels are voted by the stricter rules, and one gets the safe state" {
+  with_server(() => {
+    (values, expected): (List<Str>, Str) = each(
+      (["p=50 v=open", "p=51 v=open"], "RESULT 1 pair p=50.5 v=open"),
+      (["p=50 v=open", "p=52 v=open"], "RESULT 1 safe p=0 v=closed"),
+      (["p=50 v=open"], "RESULT 1 safe p=0 v=closed"),
+    )
+    scenarios.wait(1m)  // The clock doesn't start until the first submission.
+    since = checkpoint()
+    expect submit_together(1, values).all(reply => reply == expected)
+    expect 1000 <= checkpoint().at - since.at < 1200
+    expect send("C", "SUBMIT 1 p=50 v=open") == expected
+  })
+}
+
+test "a channel that is slow but in time is counted" {
+  with_server(() => {
+    post("A", "SUBMIT 1 p=50 v=open")
+    post("B", "SUBMIT 1 p=52 v=open")
+    scenarios.wait(500ms)
+    expect send("C", "SUBMIT 1 p=51 v=open") == "RESULT 1 triple p=51 v=open"
+  })
+}
+
+test "a restart keeps the open cycle's values, and gives the others a whole timeout" {
+  with_server(() => {
+    post("A", "SUBMIT 1 p=50 v=open")
+    scenarios.kill()
+    scenarios.wait(1m)
+    start([])
+    post("B again", "HELLO {token("B")}\nSUBMIT 1 p=51 v=open")
+    scenarios.wait(1s)
+    expect send("after", "HELLO {token("observer")}") == "RESULT 1 pair p=50.5 v=open"
   })
 }
 

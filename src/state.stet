@@ -3,7 +3,6 @@ import server/rules
 import server/saved_state
 import server/store
 import ./plant { Plant }
-import ./refusal { Refusal }
 import ./voter { Cycle, Result, Voter }
 
 pub type State {
@@ -39,7 +38,7 @@ pub fn State.current(self) -> read Voter { @voter else panic("main sets up the v
 pub fn State.result(self, cycle: Cycle) -> Result? { @results.get(cycle) }
 
 // Edits the voter, and keeps the result that it published, if any.
-fn State.edit_voter(edit self, step: fn(edit Voter) fails Refusal) {
+fn State.edit_voter<E>(edit self, step: fn(edit Voter) fails E) {
   edit current = @voter else panic("main sets up the voter first")
   last_cycle = current.latest.cycle
   step(edit current)
@@ -47,7 +46,7 @@ fn State.edit_voter(edit self, step: fn(edit Voter) fails Refusal) {
 }
 
 // Returns once the step is on disk.
-pub fn change_voter(step: pure fn(edit Voter) fails Refusal) {
+pub fn change_voter<E: Copy + Owned>(step: pure fn(edit Voter) fails E) {
   database.change(rules.no_caller(), (state, _) => state.edit_voter(step))
 }
 

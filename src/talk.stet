@@ -11,11 +11,16 @@ import ./refusal { Refusal }
 import ./state { database }
 import ./voter { Ballot, Cycle }
 
-const patience = 5s  // How long a SUBMIT waits for its result.
+// How much longer than the cycle's timeout a SUBMIT waits, to allow for a slow disk.
+const extra_patience = 5s
 
 pub const options: listener.Options = listener.Options { read_timeout: 30s, shutdown_timeout: 4s }
 
-pub fn handle_connection(edit connection: listener.Connection, tokens: config.Tokens) {
+pub fn handle_connection(
+  edit connection: listener.Connection,
+  tokens: config.Tokens,
+  timeout: Duration,
+) {
   connection.mark_idle()  // A shutdown doesn't wait for a connection that is between requests.
   name =
     sign_in(edit connection, tokens) else return connection.send(protocol.format_refusal(:denied))
@@ -27,7 +32,7 @@ pub fn handle_connection(edit connection: listener.Connection, tokens: config.To
   loop {
     connection.mark_idle()
     line = connection.read_line(protocol.max_line_size)
-    reply = respond(own_channel, line) catch e {
+    reply = respond(own_channel, line, timeout) catch e {
       match e {
         // The client may be speaking another protocol, so its later lines mustn't run as commands.
         Refusal(:unknown) => return connection.send(protocol.format_refusal(:unknown))
@@ -61,18 +66,18 @@ fn sign_in(edit connection: listener.Connection, tokens: config.Tokens) -> Text?
   }
 }
 
-fn respond(own_channel: Channel?, line: [u8]) -> Text {
+fn respond(own_channel: Channel?, line: [u8], timeout: Duration) -> Text {
   request = protocol.parse(database.state().current().plant, line)
   match request {
     :status => status()
     :result(cycle) => report(cycle)
-    :submit(ballot) => submit(own_channel else fail Refusal.observer, ballot)
+    :submit(ballot) => submit(own_channel else fail Refusal.observer, ballot, timeout)
   }
 }
 
-fn submit(from: Channel, ballot: Ballot) -> Text {
+fn submit(from: Channel, ballot: Ballot, timeout: Duration) -> Text {
   state.change_voter(voter => voter.submit(from, ballot))
-  if not state.wait_until(patience, voter => voter.latest.cycle >= ballot.cycle) {
+  if not state.wait_until(timeout + extra_patience, voter => voter.latest.cycle >= ballot.cycle) {
     fail Refusal.pending
   }
 

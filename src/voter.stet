@@ -46,6 +46,16 @@ pub fn Voter.submit(edit self, channel: Channel, ballot: Ballot) fails Refusal {
   if @seats.all(seat => seat.ballot is not none) { @publish() }
 }
 
+// The cycle whose clock is running. That starts with its first ballot.
+pub fn Voter.awaited_cycle(self) -> Cycle? {
+  if @seats.any(seat => seat.ballot is not none) { @open_cycle() } else { none }
+}
+
+// Stops waiting for a cycle's missing ballots, unless they've arrived since the time ran out.
+pub fn Voter.time_out(edit self, cycle: Cycle) {
+  if @awaited_cycle() == cycle { @publish() }
+}
+
 fn Voter.publish(edit self) {
   submitted = @seats.filter_map(seat => seat.ballot?.values)
   @latest = Result { cycle: @open_cycle(), outcome: vote.vote(@plant, submitted) }

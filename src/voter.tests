@@ -26,3 +26,17 @@ test "values for an earlier or a later cycle stay out of the open one" {
   expect voter.send(:c, 3, 60) fails :early
   expect voter.seat(:b).ballot is none and voter.seat(:c).ballot is none
 }
+
+test "a timeout ends only the cycle that it was set for" {
+  var voter = Voter(small_plant())
+  voter.time_out(1)
+  expect voter.latest.cycle == 0
+
+  for channel in Channel.all { voter.send(channel, 1, 50) }
+  voter.send(:a, 2, 50)
+  voter.time_out(1)
+  expect voter.latest.cycle == 1
+
+  voter.time_out(2)
+  expect voter.latest.cycle == 2
+}
