@@ -50,9 +50,17 @@ fn send(connection: Str, request: Str) -> Text {
 // Sends a request without waiting for its reply.
 fn post(connection: Str, request: Str) { _ = write_bytes(connection, "{request}\n", 10ms) }
 
+fn first_line(reply: Str) -> Text { reply.cut('\n').0 }
+
+// Returns the latest result as a new client sees it.
+fn latest_result() -> Text { first_line(send("newcomer", "HELLO {token("observer")}")) }
+
 test "a new voter starts in the safe state" {
   with_server(() => {
-    expect send("A", "RESULT 0") == "RESULT 0 safe p=0 v=closed"
+    expect send("A", "RESULT 0").lines() == [
+      "RESULT 0 safe A=missing B=missing C=missing p=0 v=closed",
+      "STANDING A=healthy B=healthy C=healthy",
+    ]
     expect send("A", "RESULT 1") == "ERR pending"
     expect send("A", "RESULT -1") == "ERR syntax"
   })
@@ -70,36 +78,37 @@ test "channels that submit at once all get the same result" {
     })
 
     for reply in replies + [send("observer", "RESULT 1")] {
-      expect reply == "RESULT 1 triple p=50.25 v=open"
+      expect first_line(reply) == "RESULT 1 triple A=agreed B=agreed C=outvoted p=50.25 v=open"
     }
   })
 }
 
 test "a published result outlasts late values, later cycles and a power failure" {
   with_server(() => {
-    published = submit_together(1, ["p=50 v=open", "p=50 v=open", "p=50 v=open"])[0]
+    published = first_line(submit_together(1, ["p=50 v=open", "p=50 v=open", "p=50 v=open"])[0])
     _ = submit_together(2, ["p=60 v=open", "p=60 v=open", "p=60 v=open"])
-    expect submit_together(1, ["p=9 v=open", "p=9 v=open", "p=9 v=open"]).all(r => r == published)
+    late_replies = submit_together(1, ["p=9 v=open", "p=9 v=open", "p=9 v=open"])
+    expect late_replies.all(reply => first_line(reply) == published)
 
     scenarios.power_loss()
     start([])
-    expect send("after", "HELLO {token("observer")}") == "RESULT 2 triple p=60 v=open"
-    expect send("after", "RESULT 1") == published
+    expect latest_result() == "RESULT 2 triple A=agreed B=agreed C=agreed p=60 v=open"
+    expect first_line(send("newcomer", "RESULT 1")) == published
   })
 }
 
 test "after the timeout, two channels are voted by the stricter rules, and one gets the safe state" {
   with_server(() => {
     (values, expected): (List<Str>, Str) = each(
-      (["p=50 v=open", "p=51 v=open"], "RESULT 1 pair p=50.5 v=open"),
-      (["p=50 v=open", "p=52 v=open"], "RESULT 1 safe p=0 v=closed"),
-      (["p=50 v=open"], "RESULT 1 safe p=0 v=closed"),
+      (["p=50 v=open", "p=51 v=open"], "pair A=agreed B=agreed C=missing p=50.5 v=open"),
+      (["p=50 v=open", "p=52 v=open"], "safe A=unconfirmed B=unconfirmed C=missing p=0 v=closed"),
+      (["p=50 v=open"], "safe A=unconfirmed B=missing C=missing p=0 v=closed"),
     )
     scenarios.wait(1m)  // The clock doesn't start until the first submission.
     since = checkpoint()
-    expect submit_together(1, values).all(reply => reply == expected)
+    expect submit_together(1, values).all(reply => first_line(reply) == "RESULT 1 {expected}")
     expect 1000 <= checkpoint().at - since.at < 1200
-    expect send("C", "SUBMIT 1 p=50 v=open") == expected
+    expect first_line(send("C", "SUBMIT 1 p=50 v=open")) == "RESULT 1 {expected}"
   })
 }
 
@@ -108,7 +117,8 @@ test "a channel that is slow but in time is counted" {
     post("A", "SUBMIT 1 p=50 v=open")
     post("B", "SUBMIT 1 p=52 v=open")
     scenarios.wait(500ms)
-    expect send("C", "SUBMIT 1 p=51 v=open") == "RESULT 1 triple p=51 v=open"
+    expect first_line(send("C", "SUBMIT 1 p=51 v=open"))
+      == "RESULT 1 triple A=agreed B=agreed C=agreed p=51 v=open"
   })
 }
 
@@ -120,7 +130,24 @@ test "a restart keeps the open cycle's values, and gives the others a whole time
     start([])
     post("B again", "HELLO {token("B")}\nSUBMIT 1 p=51 v=open")
     scenarios.wait(1s)
-    expect send("after", "HELLO {token("observer")}") == "RESULT 1 pair p=50.5 v=open"
+    expect latest_result() == "RESULT 1 pair A=agreed B=agreed C=missing p=50.5 v=open"
+  })
+}
+
+test "a channel that drifts is excluded, and then isn't counted or waited for" {
+  with_server(() => {
+    drifting = ["p=50 v=open", "p=51 v=open", "p=60 v=open"]
+    expect submit_together(1, drifting)[2].contains("STANDING A=healthy B=healthy C=suspect:1/2")
+    expect submit_together(2, drifting)[2].contains("STANDING A=healthy B=healthy C=excluded")
+
+    since = checkpoint()
+    expect first_line(submit_together(3, drifting[..2])[0])
+      == "RESULT 3 pair A=agreed B=agreed C=ignored p=50.5 v=open"
+    expect checkpoint().at - since.at < 200
+
+    expect first_line(submit_together(4, ["p=50 v=open", "p=52 v=open", "p=51 v=open"])[2])
+      == "RESULT 4 safe A=unconfirmed B=unconfirmed C=ignored p=0 v=closed"
+    expect send("C", "SUBMIT 5 p=50 v=open") == "ERR pending"
   })
 }
 
@@ -133,8 +160,8 @@ test "a channel can't run ahead, and an observer can't submit" {
 
 test "a client has to begin with a valid token" {
   with_server(() => {
-    first_line = each("HELLO the-secret-token-of-D", "HELLO", "STATUS", "")
-    reply = write_bytes("stranger", "{first_line}\nSTATUS\n", 1s)
+    greeting = each("HELLO the-secret-token-of-D", "HELLO", "STATUS", "")
+    reply = write_bytes("stranger", "{greeting}\nSTATUS\n", 1s)
     expect reply.bytes() == "ERR denied\n"
     expect reply.is_closed()
   })

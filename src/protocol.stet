@@ -1,7 +1,9 @@
 // Reads requests and writes replies. README.md describes the protocol.
+import ./channel { Channel }
 import ./plant { Amount, Plant, Position, Pressure, Values }
 import ./refusal { Refusal }
-import ./voter { Ballot, Cycle, Result }
+import ./standing { Standing }
+import ./voter { Ballot, Cycle, Result, Voter }
 
 pub const max_line_size = 64 << 10
 
@@ -52,12 +54,31 @@ fn parse_pressure(word: Str) -> Pressure {
 
 fn parse_position(word: Str) -> Position { Position.from_name(word) else fail Refusal.syntax }
 
-pub fn format_reply(plant: Plant, result: Result) -> Text {
-  basis = if result.outcome.rules is some(rules) { rules.name } else { "safe" }
-  "RESULT {result.cycle} {basis} {format_values(plant, result.outcome.values)}\n"
+// The first line never changes for a given cycle. The rest describes the voter as it is now.
+pub fn format_reply(voter: Voter, result: Result) -> Text {
+  standings = by_channel(channel => format_standing(voter.plant, voter.seat(channel).standing))
+  "RESULT {format_result(voter.plant, result)}\nSTANDING {standings}\n"
 }
 
 pub fn format_refusal(refusal: Refusal) -> Text { "ERR {refusal.name}\n" }
+
+fn format_result(plant: Plant, result: Result) -> Text {
+  basis = if result.outcome.rules is some(rules) { rules.name } else { "safe" }
+  verdicts = by_channel(channel => result.verdicts[Int(channel)].name)
+  "{result.cycle} {basis} {verdicts} {format_values(plant, result.outcome.values)}"
+}
+
+fn format_standing(plant: Plant, standing: Standing) -> Text {
+  match standing {
+    :healthy(0) => "healthy"
+    :healthy(strikes) => "suspect:{strikes}/{plant.strikes_to_exclude}"
+    :excluded => "excluded"
+  }
+}
+
+fn by_channel(describe: fn(Channel) -> Text) -> Text {
+  Channel.all.map(channel => "{channel.label}={describe(channel)}").join(" ")
+}
 
 fn format_values(plant: Plant, values: Values) -> Text {
   var words = List<Text>()

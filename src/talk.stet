@@ -86,12 +86,12 @@ fn submit(from: Channel, ballot: Ballot, timeout: Duration) -> Text {
 
 fn status() -> Text {
   saved = database.state()
-  protocol.format_reply(saved.current().plant, saved.current().latest)
+  protocol.format_reply(saved.current(), saved.current().latest)
 }
 
 fn report(cycle: Cycle) -> Text {
   store.read_state(database.state(), saved => {
     result = saved.result(cycle) else fail Refusal.pending
-    protocol.format_reply(saved.current().plant, result)
+    protocol.format_reply(saved.current(), result)
   })
 }

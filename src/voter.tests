@@ -40,3 +40,50 @@ test "a timeout ends only the cycle that it was set for" {
   voter.time_out(2)
   expect voter.latest.cycle == 2
 }
+
+// Runs the open cycle to its end. A channel whose pressure is none stays silent.
+fn Voter.run_cycle(edit self, a: Pressure?, b: Pressure?, c: Pressure?) {
+  cycle = @open_cycle()
+  for index, pressure in [a, b, c] { @send(Channel.all[index], cycle, pressure else continue) }
+  @time_out(cycle)
+}
+
+fn Voter.standings(self) -> List<Standing> { @seats.map(seat => seat.standing) }
+
+test "a glitch is forgiven, but a channel that's wrong two cycles in three is excluded" {
+  var voter = Voter(Plant { ..small_plant(), strikes_to_exclude: 3 })
+  for (pressure, expected) in [
+    (Pressure(90), Standing.healthy(1)),
+    (50, :healthy(0)),
+    (90, :healthy(1)),
+    (90, :healthy(2)),
+    (50, :healthy(1)),
+    (90, :healthy(2)),
+    (90, :excluded),
+    (50, :excluded),
+  ] {
+    voter.run_cycle(50, pressure, 50)
+    expect voter.standings() == [:healthy(0), expected, :healthy(0)]
+  }
+}
+
+test "silent channels are excluded one at a time, and the last one gets the safe state" {
+  var voter = Voter(small_plant())
+  for _ in 0..2 { voter.run_cycle(50, 50, none) }
+  for _ in 0..2 { voter.run_cycle(50, none, 50) }
+  expect voter.standings() == [:healthy(0), :excluded, :excluded]
+
+  voter.run_cycle(50, 50, 50)
+  expect voter.latest.outcome == Outcome { rules: none, values: reading(0, :closed) }
+}
+
+test "nobody is blamed when there's no telling who is wrong" {
+  var voter = Voter(small_plant())
+  for _ in 0..5 { voter.run_cycle(10, 20, 30) }
+  for _ in 0..5 { voter.run_cycle(10, none, none) }
+  expect voter.standings() == [:healthy(0), :healthy(0), :healthy(0)]
+
+  for _ in 0..2 { voter.run_cycle(50, 50, 90) }
+  for _ in 0..5 { voter.run_cycle(50, 90, 50) }
+  expect voter.standings() == [:healthy(0), :healthy(0), :excluded]
+}

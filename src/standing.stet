@@ -1,0 +1,30 @@
+// How a channel earns and loses the right to vote.
+import ./plant { Plant }
+
+// Only a healthy channel votes.
+pub type Standing = healthy(strikes: Int) | excluded
+
+// What one cycle showed about a channel.
+pub type Verdict =
+  | agreed       // Its values agreed with the voted ones.
+  | outvoted     // The other two agreed, and it didn't agree with the voted values.
+  | unconfirmed  // It submitted, but no two channels agreed.
+  | missing      // It didn't submit in time.
+  | ignored      // It wasn't healthy.
+
+// Returns a healthy channel's standing after a cycle. A good cycle takes off only one strike, so
+// that a channel which is wrong more often than right is still excluded in the end.
+pub fn after_vote(plant: Plant, strikes: Int, verdict: Verdict, missing_count: Int) -> Standing {
+  if verdict is :agreed { return :healthy(max(strikes - 1, 0)) }
+  if not is_at_fault(verdict, missing_count) { return :healthy(strikes) }
+
+  if strikes + 1 < plant.strikes_to_exclude { :healthy(strikes + 1) } else { :excluded }
+}
+
+// Two missing channels aren't blamed, or a third that ran on by itself would get both excluded.
+table is_at_fault(verdict: Verdict, missing_count: Int) -> Bool {
+  :outvoted                           | _ => true
+  :missing                            | 1 => true
+  :missing                            | _ => false
+  :agreed or :unconfirmed or :ignored | _ => false
+}
