@@ -1,4 +1,5 @@
-// The three controllers' channels.
+// The three controllers' channels, and what they submit.
+import ./plant { Values }
 
 pub table Channel | label: Str {
   a               | "A"
@@ -7,3 +8,9 @@ pub table Channel | label: Str {
 }
 
 pub fn with_label(label: Str) -> Channel? { Channel.all.first_where(each => each.label == label) }
+
+// The controllers count cycles from 1. Cycle 0 is the safe state that the voter starts in.
+pub type Cycle = Int where 0 <= it
+
+// One channel's values for one cycle.
+pub data Ballot { cycle: Cycle, values: Values }

@@ -60,6 +60,7 @@ test "a new voter starts in the safe state" {
     expect send("A", "RESULT 0").lines() == [
       "RESULT 0 safe A=missing B=missing C=missing p=0 v=closed",
       "STANDING A=healthy B=healthy C=healthy",
+      "STATE 0 p=0 v=closed",
     ]
     expect send("A", "RESULT 1") == "ERR pending"
     expect send("A", "RESULT -1") == "ERR syntax"
@@ -151,10 +152,52 @@ test "a channel that drifts is excluded, and then isn't counted or waited for" {
   })
 }
 
+// Has C drift until it's excluded, in cycle 2.
+fn exclude_c() {
+  for cycle in 1..=2 {
+    _ = submit_together(cycle, ["p=50 v=open", "p=51 v=open", "p=60 v=open"])
+  }
+}
+
+test "an excluded channel adopts the state, serves its probation and votes again" {
+  with_server(() => {
+    exclude_c()
+    expect send("C", "RESULT 1").ends_with("C=excluded\nSTATE 2 p=51 v=open")
+    expect send("A", "ADOPT 2 p=51 v=open") == "ERR healthy"
+    expect send("C", "ADOPT 1 p=51 v=open") == "ERR stale"
+    expect send("C", "ADOPT 2 p=51 v=closed") == "ERR mismatch"
+    expect send("C", "ADOPT 2 p=51 v=open").contains("C=probation:0/2")
+
+    values = ["p=50 v=open", "p=51 v=open", "p=50.1 v=open"]
+    simulate(only: [], () => {
+      expect submit_together(3, values)[2].contains("C=probation:1/2")
+      expect submit_together(4, values)[2].lines() == [
+        "RESULT 4 pair A=agreed B=agreed C=ignored p=50.5 v=open",
+        "STANDING A=healthy B=healthy C=healthy",
+        "STATE 4 p=50.5 v=open",
+      ]
+    })
+
+    expect first_line(submit_together(5, values)[2])
+      == "RESULT 5 triple A=agreed B=agreed C=agreed p=50.1 v=open"
+  })
+}
+
+test "a channel on probation isn't waited for, and is excluded if it misses the timeout" {
+  with_server(() => {
+    exclude_c()
+    _ = send("C", "ADOPT 2 p=51 v=open")
+    expect submit_together(3, ["p=50 v=open", "p=50 v=open"])[0].contains("C=probation:0/2")
+    scenarios.wait(1s)
+    expect send("C", "SUBMIT 3 p=50 v=open").contains("C=excluded")
+  })
+}
+
 test "a channel can't run ahead, and an observer can't submit" {
   with_server(() => {
     expect send("A", "SUBMIT 2 p=50 v=open") == "ERR early"
     expect send("observer", "SUBMIT 1 p=50 v=open") == "ERR observer"
+    expect send("observer", "ADOPT 0 p=0 v=closed") == "ERR observer"
   })
 }
 

@@ -1,13 +1,13 @@
 // Reads requests and writes replies. README.md describes the protocol.
-import ./channel { Channel }
+import ./channel { Ballot, Channel, Cycle }
 import ./plant { Amount, Plant, Position, Pressure, Values }
 import ./refusal { Refusal }
 import ./standing { Standing }
-import ./voter { Ballot, Cycle, Result, Voter }
+import ./voter { Result, Voter }
 
 pub const max_line_size = 64 << 10
 
-pub type Request = status | result(Cycle) | submit(Ballot)
+pub type Request = status | result(Cycle) | submit(Ballot) | adopt(cycle: Cycle, values: Values)
 
 // Returns the token from a connection's first line.
 pub fn parse_hello(line: [u8]) -> Text? {
@@ -23,7 +23,8 @@ pub fn parse(plant: Plant, line: [u8]) -> Request {
     ["RESULT", cycle] => :result(parse_cycle(cycle))
     ["SUBMIT", cycle, ..] =>
       :submit(Ballot { cycle: parse_cycle(cycle), values: parse_values(plant, words[2..]) })
-    ["HELLO" | "STATUS" | "RESULT" | "SUBMIT", ..] => fail Refusal.syntax
+    ["ADOPT", cycle, ..] => :adopt(parse_cycle(cycle), parse_values(plant, words[2..]))
+    ["HELLO" | "STATUS" | "RESULT" | "SUBMIT" | "ADOPT", ..] => fail Refusal.syntax
     else => fail Refusal.unknown
   }
 }
@@ -57,7 +58,8 @@ fn parse_position(word: Str) -> Position { Position.from_name(word) else fail Re
 // The first line never changes for a given cycle. The rest describes the voter as it is now.
 pub fn format_reply(voter: Voter, result: Result) -> Text {
   standings = by_channel(channel => format_standing(voter.plant, voter.seat(channel).standing))
-  "RESULT {format_result(voter.plant, result)}\nSTANDING {standings}\n"
+  to_adopt = "{voter.latest.cycle} {format_values(voter.plant, voter.latest.outcome.values)}"
+  "RESULT {format_result(voter.plant, result)}\nSTANDING {standings}\nSTATE {to_adopt}\n"
 }
 
 pub fn format_refusal(refusal: Refusal) -> Text { "ERR {refusal.name}\n" }
@@ -73,6 +75,7 @@ fn format_standing(plant: Plant, standing: Standing) -> Text {
     :healthy(0) => "healthy"
     :healthy(strikes) => "suspect:{strikes}/{plant.strikes_to_exclude}"
     :excluded => "excluded"
+    :probation(clean, _) => "probation:{clean}/{plant.probation_cycles}"
   }
 }
 

@@ -8,3 +8,6 @@ pub type Refusal =
   | early     // The cycle before this one has no result yet.
   | conflict  // The channel has already submitted other values for this cycle.
   | pending   // The cycle has no result yet.
+  | healthy   // A healthy channel has nothing to adopt.
+  | stale     // The state to adopt is another cycle's.
+  | mismatch  // The state to adopt has other values.

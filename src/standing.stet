@@ -1,8 +1,10 @@
 // How a channel earns and loses the right to vote.
+import ./channel { Cycle }
 import ./plant { Plant }
 
-// Only a healthy channel votes.
-pub type Standing = healthy(strikes: Int) | excluded
+// Only a healthy channel votes. One on probation has had `clean` good cycles in a row, and has to
+// submit for the cycle that's `due` next.
+pub type Standing = healthy(strikes: Int) | excluded | probation(clean: Int, due: Cycle)
 
 // What one cycle showed about a channel.
 pub type Verdict =
@@ -27,4 +29,11 @@ table is_at_fault(verdict: Verdict, missing_count: Int) -> Bool {
   :missing                            | 1 => true
   :missing                            | _ => false
   :agreed or :unconfirmed or :ignored | _ => false
+}
+
+// Returns a channel's standing after the cycle of its probation that was due.
+pub fn after_trial(plant: Plant, clean: Int, due: Cycle, is_clean: Bool) -> Standing {
+  if not is_clean { return :excluded }
+
+  if clean + 1 < plant.probation_cycles { :probation(clean + 1, due + 1) } else { :healthy(0) }
 }

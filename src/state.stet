@@ -2,8 +2,9 @@
 import server/rules
 import server/saved_state
 import server/store
+import ./channel { Cycle }
 import ./plant { Plant }
-import ./voter { Cycle, Result, Voter }
+import ./voter { Result, Voter }
 
 pub type State {
   voter: Voter? = none,  // This is none only until main has called `set_up` for the first time.

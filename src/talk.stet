@@ -5,11 +5,10 @@ import server/auth_throttle
 import server/config
 import server/listener
 import server/store
-import ./channel { Channel }
+import ./channel { Ballot, Channel, Cycle }
 import ./protocol
 import ./refusal { Refusal }
 import ./state { database }
-import ./voter { Ballot, Cycle }
 
 // How much longer than the cycle's timeout a SUBMIT waits, to allow for a slow disk.
 const extra_patience = 5s
@@ -72,6 +71,11 @@ fn respond(own_channel: Channel?, line: [u8], timeout: Duration) -> Text {
     :status => status()
     :result(cycle) => report(cycle)
     :submit(ballot) => submit(own_channel else fail Refusal.observer, ballot, timeout)
+    :adopt(cycle, values) => {
+      from = own_channel else fail Refusal.observer
+      state.change_voter(voter => voter.adopt(from, cycle, values))
+      status()
+    }
   }
 }
 

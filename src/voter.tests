@@ -87,3 +87,58 @@ test "nobody is blamed when there's no telling who is wrong" {
   for _ in 0..5 { voter.run_cycle(50, 90, 50) }
   expect voter.standings() == [:healthy(0), :healthy(0), :excluded]
 }
+
+fn Voter.adopt_latest(edit self, channel: Channel) {
+  @adopt(channel, @latest.cycle, @latest.outcome.values)
+}
+
+// C has had the first of its two clean cycles, and cycle 4 is open.
+fn halfway_through_probation() -> Voter {
+  var voter = Voter(small_plant())
+  for _ in 0..2 { voter.run_cycle(50, 50, 90) }
+  voter.adopt_latest(:c)
+  voter.run_cycle(50, 50, 50)
+  expect voter.seat(:c).standing == :probation(1, 4)
+  voter
+}
+
+test "a probation's cycle has to agree with both healthy channels by the two-channel rules" {
+  var voter = halfway_through_probation()
+  (pressure, expected) =
+    each((Pressure(51), Standing.healthy(0)), (Pressure(51.001), Standing.excluded))
+  is_before_result = each(true, false)
+  if is_before_result { voter.send(:c, 4, pressure) }
+  voter.send(:a, 4, 50)
+  voter.send(:b, 4, 51)
+  if not is_before_result { voter.send(:c, 4, pressure) }
+  expect voter.seat(:c).standing == expected
+}
+
+test "a probation fails if a cycle is skipped, or isn't in by the next result" {
+  var voter = halfway_through_probation()
+  for channel in [Channel.a, :b] { voter.send(channel, 4, 50) }
+  for channel in each([Channel.a, :b][..], [Channel.c][..]) { voter.send(channel, 5, 50) }
+  expect voter.seat(:c).standing == :excluded
+}
+
+test "repeating a clean cycle doesn't shorten a probation, and adopting again starts it over" {
+  var voter = halfway_through_probation()
+  voter.send(:c, 3, 50)
+  expect voter.seat(:c).standing == :probation(1, 4)
+  voter.adopt_latest(:c)
+  expect voter.seat(:c).standing == :probation(0, 4)
+}
+
+test "with one healthy channel left, another can still earn its way back" {
+  var voter = Voter(small_plant())
+  for _ in 0..2 { voter.run_cycle(50, 50, none) }
+  for _ in 0..2 { voter.run_cycle(50, none, none) }
+  voter.adopt_latest(:b)
+  for cycle in 5..=6 {
+    for channel in [Channel.a, :b] { voter.send(channel, cycle, 50) }
+    expect voter.latest.outcome.rules is none
+  }
+
+  voter.run_cycle(50, 51, none)
+  expect voter.latest.outcome == Outcome { rules: :pair, values: reading(50.5) }
+}
