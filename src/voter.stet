@@ -4,29 +4,11 @@ import server/store
 import ./channel { Ballot, Channel, Cycle }
 import ./plant { Plant, Values }
 import ./refusal { Refusal }
-import ./standing { Standing, Verdict }
+import ./seat { Seat, Tally }
+import ./standing { Verdict }
 import ./vote { Outcome }
 
 pub data Result { cycle: Cycle, outcome: Outcome, verdicts: [Verdict; 3] }
-
-// A channel's place in the voter. Its ballot is for the open cycle.
-pub data Seat { standing: Standing = :healthy(0), ballot: Ballot? = none }
-
-// The vote sees a seat only through this.
-fn Seat.counted_ballot(self) -> Ballot? {
-  if @standing is :healthy(_) { @ballot } else { none }
-}
-
-fn Seat.is_missing(self) -> Bool { @standing is :healthy(_) and @ballot is none }
-
-fn Seat.owes(self, cycle: Cycle) -> Bool { @standing is :probation(_, due) and due == cycle }
-
-fn Seat.verdict(self, plant: Plant, outcome: Outcome) -> Verdict {
-  if @standing is not :healthy(_) { return :ignored }
-  ballot = @ballot else return :missing
-  rules = outcome.rules else return :unconfirmed
-  if vote.agree(plant, rules, ballot.values, outcome.values) { :agreed } else { :outvoted }
-}
 
 pub type Voter {
   pub readonly plant: Plant,
@@ -74,7 +56,9 @@ fn Voter.seat_on_trial(self, clean: Int, due: Cycle, ballot: Ballot) -> Seat {
   if ballot.cycle != due { return Seat { standing: :excluded } }
   if due == @open_cycle() { return Seat { standing: :probation(clean, due), ballot } }
 
-  Seat { standing: standing.after_trial(@plant, clean, due, is_clean(@plant, ballot, @counted)) }
+  Seat {
+    standing: standing.after_trial(@plant, clean, due, seat.is_clean(@plant, ballot, @counted)),
+  }
 }
 
 // Starts a channel's probation, or starts it over, if it has adopted exactly the latest result.
@@ -105,29 +89,19 @@ pub fn Voter.time_out(edit self, cycle: Cycle) {
 }
 
 fn Voter.publish(edit self) {
-  cycle = @open_cycle()
-  counted = @seats.filter_map(seat => seat.counted_ballot())
-  outcome = vote.vote(@plant, counted.map(ballot => ballot.values))
-  verdicts = arrays.map(@seats, seat => seat.verdict(@plant, outcome))
-  missing_count = @seats.count(seat => seat.is_missing())
-
-  @seats = arrays.filled_by(index => Seat {
-    standing: match @seats[index].standing {
-      :healthy(strikes) => standing.after_vote(@plant, strikes, verdicts[index], missing_count)
-      :probation(clean, due) => match @seats[index].ballot {
-        some(ballot) => standing.after_trial(@plant, clean, due, is_clean(@plant, ballot, counted))
-        none => if due == cycle { :probation(clean, due) } else { :excluded }
-      }
-      :excluded => :excluded
-    },
-  })
-
-  @latest = Result { cycle, outcome, verdicts }
-  @counted = counted
+  tally = take_tally(@plant, @open_cycle(), @seats)
+  verdicts = arrays.map(@seats, seat => seat.verdict(@plant, tally.outcome))
+  @seats = arrays.map(@seats, seat => Seat { standing: seat.standing_after(@plant, tally) })
+  @latest = Result { cycle: tally.cycle, outcome: tally.outcome, verdicts }
+  @counted = tally.ballots
 }
 
-// A ballot on probation has to agree with every healthy one by the two-channel rules. The result
-// won't do instead, since it's the safe state when only one healthy channel is left.
-fn is_clean(plant: Plant, ballot: Ballot, counted: [Ballot]) -> Bool {
-  counted.all(other => vote.agree(plant, :pair, ballot.values, other.values))
+fn take_tally(plant: Plant, cycle: Cycle, seats: [Seat; 3]) -> Tally {
+  ballots = seats.filter_map(seat => seat.counted_ballot())
+  Tally {
+    cycle,
+    ballots,
+    missing_count: seats.count(seat => seat.is_missing()),
+    outcome: vote.vote(plant, ballots.map(ballot => ballot.values)),
+  }
 }

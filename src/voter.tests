@@ -1,5 +1,6 @@
 import ./plant { Pressure }
 import ./samples { reading, small_plant }
+import ./standing { Standing }
 
 fn Voter.send(edit self, channel: Channel, cycle: Cycle, pressure: Pressure) {
   @submit(channel, Ballot { cycle, values: reading(pressure) })

@@ -1,0 +1,46 @@
+// A channel's place in the voter, and what a cycle's vote does to it.
+import ./channel { Ballot, Cycle }
+import ./plant { Plant }
+import ./standing { Standing, Verdict }
+import ./vote { Outcome }
+
+// The ballot is for the open cycle.
+pub data Seat { standing: Standing = :healthy(0), ballot: Ballot? = none }
+
+// A cycle's vote: the healthy channels' ballots, how many of theirs were missing, and the outcome.
+pub data Tally { cycle: Cycle, ballots: List<Ballot>, missing_count: Int, outcome: Outcome }
+
+// The vote sees a seat only through this.
+pub fn Seat.counted_ballot(self) -> Ballot? {
+  if @standing is :healthy(_) { @ballot } else { none }
+}
+
+pub fn Seat.is_missing(self) -> Bool { @standing is :healthy(_) and @ballot is none }
+
+pub fn Seat.owes(self, cycle: Cycle) -> Bool { @standing is :probation(_, due) and due == cycle }
+
+pub fn Seat.verdict(self, plant: Plant, outcome: Outcome) -> Verdict {
+  if @standing is not :healthy(_) { return :ignored }
+  ballot = @ballot else return :missing
+  rules = outcome.rules else return :unconfirmed
+  if vote.agree(plant, rules, ballot.values, outcome.values) { :agreed } else { :outvoted }
+}
+
+pub fn Seat.standing_after(self, plant: Plant, tally: Tally) -> Standing {
+  match @standing {
+    :healthy(strikes) =>
+      standing.after_vote(plant, strikes, @verdict(plant, tally.outcome), tally.missing_count)
+    :probation(clean, due) => match @ballot {
+      some(ballot) =>
+        standing.after_trial(plant, clean, due, is_clean(plant, ballot, tally.ballots))
+      none => if due == tally.cycle { @standing } else { :excluded }  // It may yet come in time.
+    }
+    :excluded => :excluded
+  }
+}
+
+// A ballot on probation has to agree with every healthy one by the two-channel rules. The outcome
+// won't do instead, since it's the safe state when only one healthy channel is left.
+pub fn is_clean(plant: Plant, ballot: Ballot, counted: [Ballot]) -> Bool {
+  counted.all(other => vote.agree(plant, :pair, ballot.values, other.values))
+}
