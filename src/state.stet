@@ -19,7 +19,8 @@ pub State is saved_state.Stored {
   // This runs after every change, and nothing is saved if a rule is broken.
   fn rules(before: State, after: State, edit tx: saved_state.Tx) {
     results_are_fixed = after.results.all_old_rows(before.results, _ => false)
-    tx.guard_rule("a published result is never changed or removed", results_are_fixed)
+    kept = tx.keeps_rule("a published result is never changed or removed", results_are_fixed)
+    proved require kept
   }
 }
 

@@ -16,6 +16,22 @@ pub type Voter {
   counted: List<Ballot> = [],  // The ballots that `latest` was voted from.
   pub readonly seats: [Seat; 3] = [Seat {}, Seat {}, Seat {}],
 }
+  // **Cycles.** Waiting ballots are for the open cycle, and a result is the vote on its own
+  // cycle's.
+  claim every seat in @seats {
+    if seat.ballot is some(ballot) {
+      ballot.cycle - 1 == @latest.cycle and @plant.fits(ballot.values)
+    }
+  }
+  claim @counted.size <= 3
+  claim every ballot in @counted { ballot.cycle == @latest.cycle and @plant.fits(ballot.values) }
+  claim @latest.outcome == vote.vote(@plant, @counted.map(ballot => ballot.values))
+
+  // **Results.** The latest result only ever gives way to the next cycle's.
+  claim every method {
+    @latest == old @latest or @latest.cycle == old @latest.cycle + 1
+  }
+  claim every method { @plant == old @plant }
 
 pub Voter is store.Row
 
@@ -33,6 +49,19 @@ pub fn Voter.seat(self, channel: Channel) -> read Seat { @seats[Int(channel)] }
 // be sent again. One that comes after its cycle's result can count only toward a probation.
 pub fn Voter.submit(edit self, channel: Channel, ballot: Ballot) fails Refusal {
   require @plant.fits(ballot.values)
+  claim if fails { identical(self, old self) }
+
+  // A cycle is published as soon as its last healthy channel submits, from the healthy ballots.
+  spec seats = with_ballot(old @seats, channel, ballot)
+  spec completes_cycle = succeeds
+    and ballot.cycle == old @open_cycle()
+    and old @seat(channel).standing is :healthy(_)
+    and every seat in seats {
+      if seat.standing is :healthy(_) { seat.ballot is not none }
+    }
+
+  claim (@latest.cycle != old @latest.cycle) == completes_cycle
+  claim if completes_cycle { @counted == healthy_ballots(seats) }
 
   if ballot.cycle > @open_cycle() { fail Refusal.early }
   if @seat(channel).ballot is some(first) and first.cycle == ballot.cycle and first != ballot {
@@ -80,6 +109,12 @@ pub fn Voter.awaited_cycle(self) -> Cycle? {
 
 // Stops waiting for a cycle's missing ballots, unless they've arrived since the time ran out.
 pub fn Voter.time_out(edit self, cycle: Cycle) {
+  // A timeout publishes the open cycle if any healthy channel has submitted, from just those.
+  spec ballots = healthy_ballots(old @seats)
+  spec publishes = cycle == old @open_cycle() and ballots.size > 0
+  claim (@latest.cycle != old @latest.cycle) == publishes
+  claim if publishes { @counted == ballots }
+
   if @awaited_cycle() != cycle { return }
 
   if cycle == @open_cycle() { @publish() }
@@ -104,4 +139,16 @@ fn take_tally(plant: Plant, cycle: Cycle, seats: [Seat; 3]) -> Tally {
     missing_count: seats.count(seat => seat.is_missing()),
     outcome: vote.vote(plant, ballots.map(ballot => ballot.values)),
   }
+}
+
+// ## The terms that the claims use
+
+spec fn healthy_ballots(seats: [Seat]) -> [Ballot] {
+  seats.filter_map(seat => if seat.standing is :healthy(_) { seat.ballot } else { none })
+}
+
+spec fn with_ballot(seats: [Seat; 3], channel: Channel, ballot: Ballot) -> [Seat; 3] {
+  var changed = seats
+  changed[Int(channel)].ballot = ballot
+  changed
 }
