@@ -31,6 +31,17 @@ pub fn vote(plant: Plant, submitted: [Values]) -> Outcome {
     }
   }
 
+  // Two channels that agree with each other are never the ones who are outvoted.
+  claim if result.rules is some(rules) {
+    every i in 0..submitted.size {
+      every j in 0..submitted.size {
+        if i != j and in_agreement(plant, rules, submitted[i], submitted[j]) {
+          in_agreement(plant, rules, submitted[i], result.values)
+        }
+      }
+    }
+  }
+
   match submitted {
     [a, b, c] if any_two_agree(plant, a, b, c) => Outcome {
       rules: :triple,

@@ -5,7 +5,7 @@ import ./channel { Ballot, Channel, Cycle }
 import ./plant { Plant, Values }
 import ./refusal { Refusal }
 import ./seat { Seat, Tally }
-import ./standing { Verdict }
+import ./standing { Standing, Verdict }
 import ./vote { Outcome }
 
 pub data Result { cycle: Cycle, outcome: Outcome, verdicts: [Verdict; 3] }
@@ -23,7 +23,7 @@ pub type Voter {
       ballot.cycle - 1 == @latest.cycle and @plant.fits(ballot.values)
     }
   }
-  claim @counted.size <= 3
+  claim @counted.size <= 3 and (@latest.cycle == 0 or @counted.size > 0)
   claim every ballot in @counted { ballot.cycle == @latest.cycle and @plant.fits(ballot.values) }
   claim @latest.outcome == vote.vote(@plant, @counted.map(ballot => ballot.values))
 
@@ -32,6 +32,16 @@ pub type Voter {
     @latest == old @latest or @latest.cycle == old @latest.cycle + 1
   }
   claim every method { @plant == old @plant }
+
+  // **Standings.** Faults never exclude all three, which would leave nobody to judge a probation.
+  claim @seats.any(seat => seat.standing is :healthy(_))
+
+  // A probation owes either the open cycle or, if it hasn't submitted, the latest one.
+  claim every seat in @seats {
+    if seat.standing is :probation(_, due) {
+      due > 0 and (due - 1 == @latest.cycle or (due == @latest.cycle and seat.ballot is none))
+    }
+  }
 
 pub Voter is store.Row
 
@@ -50,6 +60,10 @@ pub fn Voter.seat(self, channel: Channel) -> read Seat { @seats[Int(channel)] }
 pub fn Voter.submit(edit self, channel: Channel, ballot: Ballot) fails Refusal {
   require @plant.fits(ballot.values)
   claim if fails { identical(self, old self) }
+  claim fails == (ballot.cycle > old @open_cycle() or contradicts(old @seat(channel), ballot))
+
+  // **No influence.** An excluded channel changes nothing at all.
+  claim if old @seat(channel).standing is :excluded { identical(self, old self) }
 
   // A cycle is published as soon as its last healthy channel submits, from the healthy ballots.
   spec seats = with_ballot(old @seats, channel, ballot)
@@ -62,6 +76,24 @@ pub fn Voter.submit(edit self, channel: Channel, ballot: Ballot) fails Refusal {
 
   claim (@latest.cycle != old @latest.cycle) == completes_cycle
   claim if completes_cycle { @counted == healthy_ballots(seats) }
+
+  // Until then, a channel changes only its own seat, and a healthy one's ballot is kept as it is.
+  claim if not completes_cycle {
+    every i in 0..3 { i == Int(channel) or @seats[i] == old @seats[i] }
+  }
+
+  spec is_counted =
+    succeeds and ballot.cycle == old @open_cycle() and old @seat(channel).standing is :healthy(_)
+  claim if is_counted and not completes_cycle { @seats == seats }
+
+  claim every i in 0..3 { is_earned(self, seats[i], @seats[i].standing) }
+  claim every i in 0..3 {
+    if completes_cycle {
+      is_fairly_judged(self, seats, i)
+    } else {
+      keeps_health(seats[i], @seats[i])
+    }
+  }
 
   if ballot.cycle > @open_cycle() { fail Refusal.early }
   if @seat(channel).ballot is some(first) and first.cycle == ballot.cycle and first != ballot {
@@ -92,6 +124,16 @@ fn Voter.seat_on_trial(self, clean: Int, due: Cycle, ballot: Ballot) -> Seat {
 
 // Starts a channel's probation, or starts it over, if it has adopted exactly the latest result.
 pub fn Voter.adopt(edit self, channel: Channel, cycle: Cycle, values: Values) fails Refusal {
+  spec is_exact = cycle == old @latest.cycle and values == old @latest.outcome.values
+  claim succeeds == (is_exact and old @seat(channel).standing is not :healthy(_))
+  claim if succeeds {
+    @seat(channel).standing is :probation(0, due) and due == cycle + 1
+  }
+
+  claim if fails { identical(self, old self) }
+  claim @latest == old @latest
+    and every i in 0..3 { i == Int(channel) or @seats[i] == old @seats[i] }
+
   if @seat(channel).standing is :healthy(_) { fail Refusal.healthy }
   if cycle != @latest.cycle { fail Refusal.stale }
   if values != @latest.outcome.values { fail Refusal.mismatch }
@@ -115,6 +157,15 @@ pub fn Voter.time_out(edit self, cycle: Cycle) {
   claim (@latest.cycle != old @latest.cycle) == publishes
   claim if publishes { @counted == ballots }
 
+  claim every i in 0..3 { is_earned(self, old @seats[i], @seats[i].standing) }
+  claim every i in 0..3 {
+    if publishes {
+      is_fairly_judged(self, old @seats, i)
+    } else {
+      keeps_health(old @seats[i], @seats[i])
+    }
+  }
+
   if @awaited_cycle() != cycle { return }
 
   if cycle == @open_cycle() { @publish() }
@@ -124,9 +175,15 @@ pub fn Voter.time_out(edit self, cycle: Cycle) {
 }
 
 fn Voter.publish(edit self) {
+  require @seats.any(seat => seat.counted_ballot() is not none)
+  claim @latest.cycle == old @latest.cycle + 1 and @counted == healthy_ballots(old @seats)
+  claim every i in 0..3 { is_earned(self, old @seats[i], @seats[i].standing) }
+  claim every i in 0..3 { is_fairly_judged(self, old @seats, i) }
+
   tally = take_tally(@plant, @open_cycle(), @seats)
   verdicts = arrays.map(@seats, seat => seat.verdict(@plant, tally.outcome))
-  @seats = arrays.map(@seats, seat => Seat { standing: seat.standing_after(@plant, tally) })
+  for edit seat in @seats { seat = Seat { standing: seat.standing_after(@plant, tally) } }
+
   @latest = Result { cycle: tally.cycle, outcome: tally.outcome, verdicts }
   @counted = tally.ballots
 }
@@ -151,4 +208,56 @@ spec fn with_ballot(seats: [Seat; 3], channel: Channel, ballot: Ballot) -> [Seat
   var changed = seats
   changed[Int(channel)].ballot = ballot
   changed
+}
+
+spec fn contradicts(seat: Seat, ballot: Ballot) -> Bool {
+  seat.ballot is some(first) and first.cycle == ballot.cycle and first.values != ballot.values
+}
+
+// **Probation.** Without adopting, an excluded channel stays excluded. A probation advances only a
+// cycle at a time, on a ballot that agrees with every healthy one, and ends only after the last.
+spec fn is_earned(voter: Voter, before: Seat, after: Standing) -> Bool {
+  match before.standing {
+    :healthy(_) => after is not :probation(_, _)
+    :excluded => after is :excluded
+    :probation(clean, due) => {
+      was_clean = before.ballot is some(ballot)
+        and ballot.cycle == due
+        and voter.latest.cycle == due
+        and voter.counted.size > 0
+        and every other in voter.counted {
+          vote.in_agreement(voter.plant, :pair, ballot.values, other.values)
+        }
+
+      match after {
+        :excluded => true
+        :healthy(_) => was_clean and clean + 1 >= voter.plant.probation_cycles
+        :probation(new_clean, new_due) =>
+          after == before.standing or (was_clean and new_clean == clean + 1 and new_due == due + 1)
+      }
+    }
+  }
+}
+
+// **Strikes.** A healthy channel gets one exactly when it's outvoted or is the only one missing,
+// and is excluded exactly when they reach the limit.
+spec fn is_fairly_judged(voter: Voter, before: [Seat; 3], index: Int) -> Bool {
+  :healthy(strikes) = before[index].standing else return true
+  Outcome { rules, values } = voter.latest.outcome
+  is_at_fault = match before[index].ballot {
+    some(ballot) =>
+      rules is some(used) and not vote.in_agreement(voter.plant, used, ballot.values, values)
+    none => before.count(seat => seat.standing is :healthy(_) and seat.ballot is none) == 1
+  }
+
+  match voter.seats[index].standing {
+    :healthy(now) if is_at_fault => now == strikes + 1 and now < voter.plant.strikes_to_exclude
+    :healthy(now) => now <= max(strikes, 0)
+    :excluded => is_at_fault and strikes + 1 >= voter.plant.strikes_to_exclude
+    :probation(_, _) => false
+  }
+}
+
+spec fn keeps_health(before: Seat, after: Seat) -> Bool {
+  if before.standing is :healthy(_) { after.standing == before.standing }
 }
