@@ -260,3 +260,74 @@ test "a shutdown doesn't wait for an idle client" {
     expect checkpoint().at - since.at < 1000
   })
 }
+
+test "a shutdown doesn't count against the channels that it cuts off" {
+  with_server(() => {
+    post("A", "SUBMIT 1 p=50 v=open")
+    post("B", "SUBMIT 1 p=52 v=open")
+    since = checkpoint()
+    send_sigterm()
+    expect since.exit_codes() == [0]
+
+    start([])
+    _ = send("C again", "HELLO {token("C")}")
+    expect first_line(send("C again", "SUBMIT 1 p=51 v=open"))
+      == "RESULT 1 triple A=agreed B=agreed C=agreed p=51 v=open"
+  })
+}
+
+test "nothing is published while the disk is full, and the cycle ends once there's room" {
+  with_server(() => {
+    post("A", "SUBMIT 1 p=50 v=open")
+    scenarios.set_disk_fault(:full)
+    expect send("B", "SUBMIT 1 p=50 v=open") == "ERR down"
+    expect send("A", "RESULT 1").starts_with("ERR pending")
+
+    scenarios.set_disk_fault(:ok)
+    scenarios.wait(2s)
+    expect latest_result() == "RESULT 1 safe A=unconfirmed B=missing C=missing p=0 v=closed"
+  })
+}
+
+test "a change of date doesn't shorten or stretch a timeout" {
+  with_server(() => {
+    post("A", "SUBMIT 1 p=50 v=open")
+    scenarios.move_clock(each(1h, -1h))
+    expect send("observer", "RESULT 1") == "ERR pending"
+    scenarios.wait(1s)
+    expect send("observer", "RESULT 1").starts_with("RESULT 1 safe ")
+  })
+}
+
+test "when a channel submits two ways at once, only one of them counts" {
+  with_server(() => {
+    _ = send("A again", "HELLO {token("A")}")
+    post("B", "SUBMIT 1 p=50 v=open")
+    replies = simulate(only: [], () => {
+      tasks.map([("A", 49), ("A again", 51)], ((name, p)) => send(name, "SUBMIT 1 p={p} v=open"))
+    })
+
+    voted = "RESULT 1 pair A=agreed B=agreed C=missing"
+    lines = replies.map(reply => first_line(reply))
+    expect lines == ["{voted} p=49.5 v=open", "ERR conflict"]
+      or lines == ["ERR conflict", "{voted} p=50.5 v=open"]
+  })
+}
+
+// This runs many times, each with a different fault inside `simulate`: a crash, a power loss, a
+// full disk or a failed sync, at each write and sync in turn.
+test "whatever fails, a result that anyone was told is kept, and so is an exclusion" {
+  with_server(() => {
+    drifting = ["p=50 v=open", "p=51 v=open", "p=60 v=open"]
+    _ = submit_together(1, drifting)
+    replies = simulate(() => submit_together(2, drifting))
+
+    scenarios.wait(2s)
+    scenarios.power_loss()
+    start([])
+    afterward = send("newcomer", "HELLO {token("observer")}")
+    for reply in replies {
+      if reply.starts_with("RESULT") { expect reply == afterward }
+    }
+  })
+}
