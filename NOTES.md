@@ -15,3 +15,19 @@ SPEC.md is a brief, so these were decided here. Each is the owner's to overrule.
 4. Without two healthy channels in agreement, the answer is the configured safe state.
 5. One channel can't pull a voted pressure outside what the other two said, or move a valve against them.
 6. A channel that keeps disagreeing or stays silent is excluded, and one that agrees never is.
+
+## Other rules that a user would notice
+- A cycle's timeout starts with its first healthy submission. If no healthy channel submits, nothing is published.
+- When two of three healthy channels are missing, neither gets a strike, or one controller that ran on by itself could get both of the others excluded. So the last healthy channel is never excluded.
+- A cycle in which no two channels agree adds no strike for those that submitted, and takes none off.
+- When one of three healthy channels misses a cycle, the other two are held to `pair_tolerance` for it.
+- A channel on probation may submit after the cycle's result, until that cycle's timeout. If the next cycle has begun by then, it has until that one's result. Submitting for a later cycle than the one that it owes fails the probation.
+- A probation is judged against the healthy channels' own values, so it can go on while the answer is the safe state. That's how the voter recovers when only one healthy channel is left.
+- ADOPT has to arrive before the next result. After `ERR stale`, a controller asks for STATUS and tries again.
+- ADOPT during a probation starts it over. A channel rejoins with no strikes.
+- `pair_tolerance` may equal `tolerance`, but can't be more. A difference of exactly the tolerance counts as agreement.
+- A pressure with a fourth decimal place is refused, and never rounded.
+- No cycle times out during a shutdown. After a restart, the open cycle keeps its submissions and gets a whole timeout again.
+- A channel may have several connections. One that has signed in is never closed for being idle.
+- Results are never removed, so the data folder grows with the run.
+- The voter exits with 2 for a bad option, config or TOKENS, or for data that belongs to another config.
