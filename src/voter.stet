@@ -85,7 +85,18 @@ pub fn Voter.submit(edit self, channel: Channel, ballot: Ballot) fails Refusal {
   spec is_counted =
     succeeds and ballot.cycle == old @open_cycle() and old @seat(channel).standing is :healthy(_)
   claim if is_counted and not completes_cycle { @seats == seats }
+  claim if old @seat(channel).standing is :healthy(_) and not is_counted {
+    identical(self, old self)
+  }
 
+  // No ballot is made up or altered.
+  claim completes_cycle or @counted == old @counted
+  claim every i in 0..3 {
+    kept = @seats[i].ballot
+    kept is none or kept == old @seats[i].ballot or kept == seats[i].ballot
+  }
+
+  // Standings change only by the rules for probation and for strikes.
   claim every i in 0..3 { is_earned(self, seats[i], @seats[i].standing) }
   claim every i in 0..3 {
     if completes_cycle {
@@ -127,11 +138,14 @@ pub fn Voter.adopt(edit self, channel: Channel, cycle: Cycle, values: Values) fa
   spec is_exact = cycle == old @latest.cycle and values == old @latest.outcome.values
   claim succeeds == (is_exact and old @seat(channel).standing is not :healthy(_))
   claim if succeeds {
-    @seat(channel).standing is :probation(0, due) and due == cycle + 1
+    @seat(channel).standing is :probation(0, due)
+      and due == cycle + 1
+      and @seat(channel).ballot is none
   }
 
   claim if fails { identical(self, old self) }
   claim @latest == old @latest
+    and @counted == old @counted
     and every i in 0..3 { i == Int(channel) or @seats[i] == old @seats[i] }
 
   if @seat(channel).standing is :healthy(_) { fail Refusal.healthy }
@@ -155,8 +169,12 @@ pub fn Voter.time_out(edit self, cycle: Cycle) {
   spec ballots = healthy_ballots(old @seats)
   spec publishes = cycle == old @open_cycle() and ballots.size > 0
   claim (@latest.cycle != old @latest.cycle) == publishes
-  claim if publishes { @counted == ballots }
+  claim @counted == if publishes { ballots } else { old @counted }
+  claim every i in 0..3 {
+    @seats[i].ballot == if publishes { none } else { old @seats[i].ballot }
+  }
 
+  // Standings change only by the rules for probation and for strikes.
   claim every i in 0..3 { is_earned(self, old @seats[i], @seats[i].standing) }
   claim every i in 0..3 {
     if publishes {
@@ -177,6 +195,7 @@ pub fn Voter.time_out(edit self, cycle: Cycle) {
 fn Voter.publish(edit self) {
   require @seats.any(seat => seat.counted_ballot() is not none)
   claim @latest.cycle == old @latest.cycle + 1 and @counted == healthy_ballots(old @seats)
+  claim every seat in @seats { seat.ballot is none }
   claim every i in 0..3 { is_earned(self, old @seats[i], @seats[i].standing) }
   claim every i in 0..3 { is_fairly_judged(self, old @seats, i) }
 
