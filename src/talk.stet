@@ -13,7 +13,11 @@ import ./state { database }
 // How much longer than the cycle's timeout a SUBMIT waits, to allow for a slow disk.
 const extra_patience = 5s
 
-pub const options: listener.Options = listener.Options { read_timeout: 30s, shutdown_timeout: 4s }
+pub const options: listener.Options = listener.Options {
+  read_timeout: 30s,
+  shutdown_timeout: 4s,
+  memory_per_connection: 8 * protocol.max_line_size,  // for a request, its values and the reply
+}
 
 pub fn handle_connection(
   edit connection: listener.Connection,
