@@ -1,5 +1,4 @@
 // The voter's state from one cycle to the next. Nothing here waits or reads a clock.
-import arrays
 import server/store
 import ./channel { Ballot, Channel, Cycle }
 import ./plant { Plant, Values }
@@ -200,7 +199,8 @@ fn Voter.publish(edit self) {
   claim every i in 0..3 { is_fairly_judged(self, old @seats, i) }
 
   tally = take_tally(@plant, @open_cycle(), @seats)
-  verdicts = arrays.map(@seats, seat => seat.verdict(@plant, tally.outcome))
+  var verdicts = [Verdict.missing; 3]
+  for index, seat in @seats { verdicts[index] = seat.verdict(@plant, tally.outcome) }
   for edit seat in @seats { seat = Seat { standing: seat.standing_after(@plant, tally) } }
 
   @latest = Result { cycle: tally.cycle, outcome: tally.outcome, verdicts }
