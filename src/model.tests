@@ -1,13 +1,56 @@
-// Compares the voter with a plain model of the rules, which shares none of its code. The model
-// keeps every ballot that it's given, and works on the small plant with whole pressures.
-import random
-import ./channel { Ballot, Channel }
-import ./plant { Pressure, Values }
-import ./protocol
-import ./samples { reading, small_plant }
-import ./voter { Voter }
+// A plain model of the rules, which shares none of the voter's code. It keeps every ballot that
+// it's given, and writes its own config, requests and replies.
 
-data Reading { pressure: Int, is_open: Bool }
+// A pressure is in thousandths. A valve is 1 if it's open and 0 if not, and has no tolerance.
+pub data Point { name: Text, is_valve: Bool, tolerance: Int, pair_tolerance: Int, safe: Int }
+
+// The pressures come before the valves.
+pub data Setup { points: List<Point>, strike_limit: Int, probation_length: Int }
+
+// A value for each point.
+pub type Reading = List<Int>
+
+pub type Step =
+  | submit(member: Int, cycle: Int, reading: Reading)
+  | adopt(member: Int, cycle: Int, reading: Reading)
+  | time_out(cycle: Int)
+
+pub const labels: List<Text> = ["A", "B", "C"]
+
+fn decimal(thousandths: Int) -> Text { "{F64(thousandths) / 1000.0}" }
+
+fn Point.write(self, value: Int) -> Text {
+  if not @is_valve { decimal(value) } else if value == 1 { "open" } else { "closed" }
+}
+
+fn Point.config(self) -> Text {
+  if @is_valve {
+    return "\{\"name\": \"{@name}\", \"safe\": \"{@write(@safe)}\"}"
+  }
+
+  "\{\"name\": \"{@name}\", \"safe\": {decimal(@safe)}, \"tolerance\": {decimal(@tolerance)}, "
+    + "\"pair_tolerance\": {decimal(@pair_tolerance)}}"
+}
+
+pub fn Setup.config(self) -> Text {
+  pressures = @points.filter(point => not point.is_valve).map(point => point.config())
+  valves = @points.filter(point => point.is_valve).map(point => point.config())
+  "\{\"pressures\": [{pressures.join(", ")}], \"valves\": [{valves.join(", ")}], "
+    + "\"strikes_to_exclude\": {@strike_limit}, \"probation_cycles\": {@probation_length}}"
+}
+
+pub fn Setup.words(self, reading: Reading) -> List<Text> {
+  List.filled_by(@points.size, i => "{@points[i].name}={@points[i].write(reading[i])}")
+}
+
+fn Setup.are_close(self, a: Reading, b: Reading, is_strict: Bool) -> Bool {
+  for i, point in @points {
+    limit = if is_strict { point.pair_tolerance } else { point.tolerance }
+    if (a[i] - b[i]).abs() > limit { return false }
+  }
+
+  true
+}
 
 type Status = healthy | excluded | probation
 
@@ -19,25 +62,52 @@ type Member {
   sent: Map<Int, Reading> = Map(),
 }
 
-type Model {
+pub type Model {
+  pub readonly setup: Setup,
   members: List<Member> = [Member {}, Member {}, Member {}],
-  latest: Int = 0,
-  result: Text = "safe A=missing B=missing C=missing",
-  state: Text = "p=0 v=closed",
+  pub readonly latest: Int = 0,
+  results: List<Text> = [],
+  pub readonly state: Reading,
   voted_from: List<Reading> = [],
 }
 
-fn are_close(a: Reading, b: Reading, limit: Int) -> Bool {
-  (a.pressure - b.pressure).abs() <= limit and a.is_open == b.is_open
+pub fn Model.new(setup: Setup) -> Model {
+  var model = Model { setup, state: setup.points.map(point => point.safe) }
+  model.results.push("safe A=missing B=missing C=missing {model.state_text()}")
+  model
+}
+
+// Returns the error, if the step is refused.
+pub fn Model.apply(edit self, step: Step) -> Text? {
+  match step {
+    :submit(member, cycle, reading) => @submit(member, cycle, reading)
+    :adopt(member, cycle, reading) => @adopt(member, cycle, reading)
+    :time_out(cycle) => {
+      @time_out(cycle)
+      none
+    }
+  }
+}
+
+pub fn Model.is_excluded(self, index: Int) -> Bool { @members[index].status is :excluded }
+
+pub fn Model.cycle_owed(self, index: Int) -> Int {
+  member = @members[index]
+  if member.status is :probation { member.adopted + member.clean + 1 } else { @latest + 1 }
 }
 
 fn Model.healthy(self) -> List<Member> { @members.filter(member => member.status is :healthy) }
 
 fn Model.votes(self) -> List<Reading> { @healthy().filter_map(it => it.sent.get(@latest + 1)) }
 
-fn Model.submit(edit self, index: Int, cycle: Int, sent: Reading) {
+fn Model.submit(edit self, index: Int, cycle: Int, sent: Reading) -> Text? {
+  if cycle > @latest + 1 { return "ERR early\n" }
   edit member = @members[index]
-  if cycle > @latest + 1 or member.status is :excluded or member.sent.has(cycle) { return }
+  if member.status is :excluded { return none }
+  if member.sent.get(cycle) is some(first) {
+    return if cycle > @latest and first != sent { "ERR conflict\n" } else { none }
+  }
+
   member.sent[cycle] = sent
   if member.status is :probation and cycle > member.adopted + member.clean + 1 {
     member.status = :excluded
@@ -45,6 +115,7 @@ fn Model.submit(edit self, index: Int, cycle: Int, sent: Reading) {
 
   if @votes().size == @healthy().size { @publish() }
   @judge_probations(@latest - 1)
+  none
 }
 
 fn Model.time_out(edit self, cycle: Int) {
@@ -56,9 +127,12 @@ fn Model.time_out(edit self, cycle: Int) {
   }
 }
 
-fn Model.adopt(edit self, index: Int) {
-  if @members[index].status is :healthy { return }
+fn Model.adopt(edit self, index: Int, cycle: Int, adopted: Reading) -> Text? {
+  if @members[index].status is :healthy { return "ERR healthy\n" }
+  if cycle != @latest { return "ERR stale\n" }
+  if adopted != @state { return "ERR mismatch\n" }
   @members[index] = Member { status: :probation, adopted: @latest }
+  none
 }
 
 // It's too late to submit for `closed`, or any cycle before it.
@@ -68,108 +142,68 @@ fn Model.judge_probations(edit self, closed: Int) {
     if member.status is not :probation or due > @latest { continue }
     if member.sent.get(due) is some(sent) {
       member.clean += 1
-      if member.clean == 2 { member.status = :healthy }
-      if @voted_from.any(other => not are_close(sent, other, 1)) { member.status = :excluded }
+      if member.clean == @setup.probation_length { member.status = :healthy }
+      if @voted_from.any(other => not @setup.are_close(sent, other, true)) {
+        member.status = :excluded
+      }
     } else if due <= closed {
       member.status = :excluded
     }
   }
 }
 
+fn median(values: [Int]) -> Int {
+  sorted = values.sorted()
+  (sorted[(sorted.size - 1) / 2] + sorted[sorted.size / 2]).floor_div(2)
+}
+
 fn Model.publish(edit self) {
   votes = @votes()
-  limit = if votes.size == 3 { 2 } else { 1 }
-  is_voted = votes.any(one => votes.count(other => are_close(one, other, limit)) >= 2)
-  pressures = votes.map(it => it.pressure).sorted()
-  middle = Reading {
-    pressure: pressures[votes.size / 2],
-    is_open: votes.count(it => it.is_open) >= 2,
-  }
-
+  is_strict = votes.size < 3
+  is_voted = votes.any(one => votes.count(other => @setup.are_close(one, other, is_strict)) >= 2)
   missing_count = @healthy().size - votes.size
   @latest += 1
   @voted_from = votes
-  @result = if not is_voted { "safe" } else if votes.size == 3 { "triple" } else { "pair" }
-  @state = "p=0 v=closed"
-  if is_voted {
-    pressure = if votes.size == 3 { F64(middle.pressure) } else { F64(pressures.sum()) / 2.0 }
-    @state = "p={pressure} v={if middle.is_open { "open" } else { "closed" }}"
-  }
+  @state = List.filled_by(@setup.points.size, i => {
+    if is_voted { median(votes.map(vote => vote[i])) } else { @setup.points[i].safe }
+  })
 
-  for index, label in ["A", "B", "C"] {
+  var line: Text = if not is_voted { "safe" } else if votes.size == 3 { "triple" } else { "pair" }
+  for index, label in labels {
     edit member = @members[index]
     verdict = match member.sent.get(@latest) {
       _ if member.status is not :healthy => "ignored"
       none => "missing"
       some(_) if not is_voted => "unconfirmed"
-      some(sent) => if are_close(sent, middle, limit) { "agreed" } else { "outvoted" }
+      some(sent) => if @setup.are_close(sent, @state, is_strict) { "agreed" } else { "outvoted" }
     }
 
-    @result.add(" {label}={verdict}")
+    line.add(" {label}={verdict}")
     if verdict == "agreed" and member.strikes > 0 { member.strikes -= 1 }
     if verdict == "outvoted" or (verdict == "missing" and missing_count == 1) {
       member.strikes += 1
     }
 
-    if member.strikes == 2 and member.status is :healthy { member.status = :excluded }
+    if member.strikes == @setup.strike_limit and member.status is :healthy {
+      member.status = :excluded
+    }
   }
+
+  @results.push("{line} {@state_text()}")
 }
 
-fn Model.status(self) -> Text {
+fn Model.state_text(self) -> Text { @setup.words(@state).join(" ") }
+
+// The reply that gives a published cycle's result.
+pub fn Model.reply(self, cycle: Int) -> Text {
   standings = @members.map(member => match member.status {
-    :healthy => if member.strikes == 0 { "healthy" } else { "suspect:{member.strikes}/2" }
+    :healthy if member.strikes == 0 => "healthy"
+    :healthy => "suspect:{member.strikes}/{@setup.strike_limit}"
     :excluded => "excluded"
-    :probation => "probation:{member.clean}/2"
+    :probation => "probation:{member.clean}/{@setup.probation_length}"
   })
 
-  "RESULT {@latest} {@result} {@state}\n"
+  "RESULT {cycle} {@results[cycle]}\n"
     + "STANDING A={standings[0]} B={standings[1]} C={standings[2]}\n"
-    + "STATE {@latest} {@state}\n"
-}
-
-fn Reading.values(self) -> Values {
-  reading(Pressure.units(@pressure * 1000), if @is_open { :open } else { :closed })
-}
-
-// Takes random steps in both, and returns each STATUS reply. Most steps are sensible ones, or no
-// probation would ever be completed.
-fn compare(seed: u64, step_count: Int) -> List<Text> {
-  var rng = random.new(seed), model = Model {}, voter = Voter(small_plant())
-  var replies = List<Text>()
-  for _ in 0..step_count {
-    index = rng.below(3)
-    channel = Channel.all[index]
-    cycle = max(model.latest + [-1, 0, 0, 1, 1, 1, 1, 1, 1, 2][rng.below(10)], 0)
-    roll = rng.below(20)
-    if roll == 0 {
-      model.time_out(cycle)
-      voter.time_out(cycle)
-    } else if roll <= 2 {
-      model.adopt(index)
-      voter.adopt(channel, voter.latest.cycle, voter.latest.outcome.values) catch :healthy {}
-    } else {
-      pressure = [50, 50, 50, 50, 50, 51, 51, 52, 53, 70][rng.below(10)]
-      sent = Reading { pressure, is_open: rng.below(12) > 0 }
-      model.submit(index, cycle, sent)
-      voter.submit(channel, Ballot { cycle, values: sent.values() }) catch :early | :conflict {}
-    }
-
-    replies.push(protocol.format_reply(voter, voter.latest))
-    expect replies.last() == model.status()
-  }
-
-  replies
-}
-
-test "the voter agrees with the model" (seed: u64) { _ = compare(seed, 300) }
-
-test "a long run agrees with the model, and reaches the rare states" {
-  replies = compare(1, 20_000)
-  for words in ["triple", "pair", "outvoted", "A=excluded B=excluded", "probation:1/2"] {
-    expect replies.any(reply => reply.contains(words))
-  }
-
-  expect any i in 1..replies.size {
-    replies[i - 1].contains("C=probation") and replies[i].contains("C=healthy")
-  }
+    + "STATE {@latest} {@state_text()}\n"
 }

@@ -1,0 +1,77 @@
+// Compares the voter with the model, from the text of a config and of each request to the reply.
+import json
+import ./bench { Bench, mixed_setup, random_setup, small_setup }
+import ./channel { Channel }
+import ./model { Model, Setup }
+import ./plant { Plant }
+import ./protocol
+import ./voter { Voter }
+
+// Returns the error, if the request is refused.
+fn send(edit voter: Voter, member: Int, line: Str) -> Text? {
+  {
+    match protocol.parse(voter.plant, line) {
+      :submit(ballot) => voter.submit(Channel.all[member], ballot)
+      :adopt(cycle, values) => voter.adopt(Channel.all[member], cycle, values)
+      :status | :result(_) => panic("{line} was read as a query")
+    }
+  } catch refusal {
+    return protocol.format_refusal(refusal)
+  }
+
+  none
+}
+
+// Takes random steps in both, and returns each error or STATUS reply.
+fn compare(setup: Setup, seed: u64, step_count: Int) -> List<Text> {
+  var bench = Bench(seed), model = Model(setup), voter = Voter(json.decode<Plant>(setup.config()))
+  var replies = List<Text>()
+  for _ in 0..step_count {
+    step = bench.next_step(model)
+    refusal = match step {
+      :submit(member, cycle, reading) =>
+        send(edit voter, member, bench.line(setup, "SUBMIT", cycle, reading))
+      :adopt(member, cycle, reading) =>
+        send(edit voter, member, bench.line(setup, "ADOPT", cycle, reading))
+      :time_out(cycle) => {
+        voter.time_out(cycle)
+        none
+      }
+    }
+
+    expect refusal == model.apply(step)
+    status = protocol.format_reply(voter, voter.latest)
+    expect status == model.reply(model.latest)
+    replies.push(refusal else status)
+  }
+
+  replies
+}
+
+test "the voter agrees with the model on any plant" (plant_seed: u64, seed: u64) {
+  _ = compare(random_setup(plant_seed), seed, 300)
+}
+
+test "a long run agrees with the model, and reaches the rare states" {
+  setup = each(small_setup(), mixed_setup())
+  replies = compare(setup, 1, 20_000)
+  rare_words: List<Text> = [
+    "triple",
+    "pair",
+    "outvoted",
+    "unconfirmed",
+    "A=excluded B=excluded",
+    "suspect:{setup.strike_limit - 1}/",
+    "probation:{setup.probation_length - 1}/",
+    "ERR early",
+    "ERR conflict",
+    "ERR healthy",
+    "ERR stale",
+    "ERR mismatch",
+  ]
+  expect rare_words.filter(words => not replies.any(reply => reply.contains(words))) == []
+
+  expect any i in 1..replies.size {
+    replies[i - 1].contains("C=probation") and replies[i].contains("C=healthy")
+  }
+}
