@@ -1,6 +1,8 @@
 // These tests run the real main on a simulated network, disk and clock.
 import tasks
 import server/scenarios { checkpoint, run_command, send_sigterm, start, write_bytes, write_file }
+import ./bench { Bench, mixed_setup, random_setup }
+import ./model { Model, Setup, labels }
 
 with scenarios
 
@@ -328,6 +330,107 @@ test "whatever fails, a result that anyone was told is kept, and so is an exclus
     afterward = send("newcomer", "HELLO {token("observer")}")
     for reply in replies {
       if reply.starts_with("RESULT") { expect reply == afterward }
+    }
+  })
+}
+
+// A healthy channel's SUBMIT, which gets its reply when the cycle is published.
+data Waiter { connection: Text, cycle: Int }
+
+// The real server, and the model that says what it should reply.
+type Trial { model: Model, bench: Bench, waiters: List<Waiter> = [], connection_count: Int = 0 }
+
+// This is longer than all of a trial's requests take, so it passes only when a step says so.
+const trial_timeout = 1m
+
+fn exchange(connection: Str, bytes: Str) -> Text {
+  write_bytes(connection, bytes, 20ms).bytes().utf8_lossy()
+}
+
+// Each request has a connection of its own, since an earlier one may still be waiting.
+fn Trial.connect(edit self, name: Str) -> Text {
+  @connection_count += 1
+  connection = "{name} {@connection_count}"
+  expect exchange(connection, "HELLO {token(name)}\n") == @model.reply(@model.latest)
+  connection
+}
+
+fn Trial.take_step(edit self) {
+  step = @bench.next_step(@model)
+  match step {
+    :submit(member, cycle, reading) => {
+      connection = @connect(labels[member])
+      reply = exchange(connection, @bench.line(@model.setup, "SUBMIT", cycle, reading) + "\n")
+      refusal = @model.apply(step)
+      is_waiting = refusal is none and cycle > @model.latest
+      expect reply == (refusal else if is_waiting { "" } else { @model.reply(cycle) })
+      if is_waiting and @model.is_healthy(member) { @waiters.push(Waiter { connection, cycle }) }
+    }
+    :adopt(member, cycle, reading) => {
+      connection = @connect(labels[member])
+      reply = exchange(connection, @bench.line(@model.setup, "ADOPT", cycle, reading) + "\n")
+      expect reply == (@model.apply(step) else @model.reply(@model.latest))
+    }
+    :time_out(_) => {
+      scenarios.wait(trial_timeout + 1s)
+      for cycle in [@model.latest, @model.latest + 1] { _ = @model.apply(:time_out(cycle)) }
+    }
+  }
+
+  for waiter in @waiters {
+    if waiter.cycle <= @model.latest {
+      expect exchange(waiter.connection, "") == @model.reply(waiter.cycle)
+    }
+  }
+
+  @waiters.retain(waiter => waiter.cycle > @model.latest)
+}
+
+// Takes random steps in both, and cuts the power after each round of them. Returns how the voter
+// stood after each step.
+fn compare_server(setup: Setup, seed: u64, round_count: Int) -> List<Text> {
+  var trial = Trial { model: Model(setup), bench: Bench(seed) }, statuses = List<Text>()
+  for _ in 0..round_count {
+    for _ in 0..30 {
+      trial.take_step()
+      statuses.push(trial.model.reply(trial.model.latest))
+    }
+
+    scenarios.power_loss()
+    start([])
+    trial.waiters.clear()
+  }
+
+  reader = trial.connect("observer")
+  for cycle in 0..=trial.model.latest {
+    expect exchange(reader, "RESULT {cycle}\n") == trial.model.reply(cycle)
+  }
+
+  expect exchange(reader, "RESULT {trial.model.latest + 1}\n") == "ERR pending\n"
+  statuses
+}
+
+fn with_plant(setup: Setup, scenario: fn()) {
+  scenarios.run(
+    main,
+    settings: "{arguments} --timeout {trial_timeout}".words().list()
+      + [tokens_setting(clients)[..]],
+    files: [("plant.json", setup.config())],
+    scenario,
+  )
+}
+
+test "the server agrees with the model on any plant" (plant_seed: u64, seed: u64) {
+  setup = random_setup(plant_seed)
+  with_plant(setup, () => { _ = compare_server(setup, seed, 2) })
+}
+
+test "the server agrees with the model through exclusions, probations and power failures" {
+  set_time_limit(120s)
+  with_plant(mixed_setup(), () => {
+    statuses = compare_server(mixed_setup(), 1, 20)
+    for words in ["suspect:3/4", "excluded", "probation:2/3", "pair", "safe"] {
+      expect statuses.any(status => status.contains(words))
     }
   })
 }

@@ -89,6 +89,8 @@ pub fn Model.apply(edit self, step: Step) -> Text? {
   }
 }
 
+pub fn Model.is_healthy(self, index: Int) -> Bool { @members[index].status is :healthy }
+
 pub fn Model.is_excluded(self, index: Int) -> Bool { @members[index].status is :excluded }
 
 pub fn Model.cycle_owed(self, index: Int) -> Int {
