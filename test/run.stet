@@ -1,4 +1,4 @@
-// Runs the built voter on real sockets with the largest plant that it takes: three controllers go
+// Runs the built voter on real sockets with the largest plants that it takes: three controllers go
 // through a drift, an exclusion and a probation, and the results have to outlast a kill.
 //
 // This starts in an empty folder, with the program's path in PROGRAM and a free port in PORT.
@@ -13,26 +13,74 @@ const point_count = 1_000
 const last_cycle = 60
 const tokens = "A:the-secret-token-of-A,B:the-secret-token-of-B,C:the-secret-token-of-C"
 
-// Names and values are both as long as they can be.
-const steady = "-999999999999.999"
-const drifted = "-999999999000.001"
+// The pressures come first, and the rest of the points are valves. No two pressures have the same
+// tolerances, safe value or readings, so a mix-up between points changes some reply.
+data Plant { pressure_count: Int }
 
+// Names and pressures are both as long as they can be.
 fn name_of(point: Int) -> Text { "p{point.zero_pad(31)}" }
+fn pressure(above_lowest: Int) -> Text { "-{999_999_999_999 - above_lowest}.999" }
 
-fn values(pressure: Str) -> Text {
-  List.filled_by(point_count, point => "{name_of(point)}={pressure}").join(" ")
+fn pair_tolerance(point: Int) -> Int { 2 * (point + 1) }
+fn tolerance(point: Int) -> Int { 3 * (point + 1) }
+
+fn position(is_open: Bool) -> Str {
+  if is_open { "open" } else { "closed" }
 }
 
-fn write_config() {
-  gauges = List.filled_by(point_count, point => {
-    `{"tolerance": 2, "pair_tolerance": 1, "safe": 0, "name": "` + name_of(point) + `"}`
+fn Plant.safe_value(self, point: Int) -> Text {
+  if point < @pressure_count { pressure(point) } else { position(point % 3 == 0) }
+}
+
+// A and B are exactly the pair tolerance apart, and C is halfway between them.
+type Source = a | b | c | voted
+
+// C drifts in cycles 11 to 13, each time at one point, and only just far enough to be outvoted.
+table drifting_point(cycle: Int) -> Int? {
+  11   => 0
+  12   => 500
+  13   => point_count - 1
+  else => none
+}
+
+fn Plant.value(self, source: Source, cycle: Int, point: Int) -> Text {
+  is_drifting = drifting_point(cycle) == point
+  if point >= @pressure_count {
+    return position((point / cycle % 2 == 0) != (is_drifting and source is :c))
+  }
+
+  above_a = match source {
+    :a => 0
+    :b => pair_tolerance(point)
+    :c if is_drifting => pair_tolerance(point) + tolerance(point) + 1
+    :voted if is_drifting => pair_tolerance(point)
+    :c | :voted => pair_tolerance(point) / 2
+  }
+
+  pressure(1_000_000 * point + 10_000 * cycle + above_a)
+}
+
+fn words(value_of: fn(Int) -> Text) -> List<Text> {
+  List.filled_by(point_count, point => "{name_of(point)}={value_of(point)}")
+}
+
+fn Plant.write_config(self) {
+  points = List.filled_by(point_count, point => {
+    safe = @safe_value(point)
+    if point >= @pressure_count {
+      return "\{\"name\": \"{name_of(point)}\", \"safe\": \"{safe}\"}"
+    }
+
+    "\{\"name\": \"{name_of(point)}\", \"safe\": {safe}, \"tolerance\": {tolerance(point)}, "
+      + "\"pair_tolerance\": {pair_tolerance(point)}}"
   })
 
-  rest = `"valves": [], "strikes_to_exclude": 3, "probation_cycles": 5`
-  io.save("plant.json", "\{\"pressures\": [{gauges.join(",")}], {rest}}")
+  (gauges, valves) = (points[..@pressure_count].join(","), points[@pressure_count..].join(","))
+  limits = `"strikes_to_exclude": 3, "probation_cycles": 5`
+  io.save("plant.json", "\{\"pressures\": [{gauges}], \"valves\": [{valves}], {limits}}")
 }
 
-fn start_voter(port: net.Port) -> exec.Child {
+fn start_voter(port: net.Port, data: Str) -> exec.Child {
   program = Env.get("PROGRAM") else panic("PROGRAM isn't set")
 
   // The timeout is long so that a busy machine can't make a controller late.
@@ -41,6 +89,8 @@ fn start_voter(port: net.Port) -> exec.Child {
     "127.0.0.1:{port}",
     "--config",
     "plant.json",
+    "--data",
+    data,
     "--timeout",
     "60s",
   ]
@@ -80,42 +130,55 @@ fn sign_in(port: net.Port, channel: Str) -> Client {
   client
 }
 
-// C drifts in cycles 11 to 13, adopts the state after 20, and so is on probation in 21 to 25.
-fn expected_result(cycle: Int) -> Text {
+// After its drift, C adopts the state of cycle 20, and so is on probation in 21 to 25.
+fn Plant.expected_result(self, cycle: Int) -> Text {
+  if cycle == 0 {
+    safe_state = words(point => @safe_value(point)).join(" ")
+    return "RESULT 0 safe A=missing B=missing C=missing {safe_state}"
+  }
+
   (basis, verdict) = match cycle {
     11..=13 => ("triple", "outvoted")
     14..=25 => ("pair", "ignored")
     else => ("triple", "agreed")
   }
 
-  "RESULT {cycle} {basis} A=agreed B=agreed C={verdict} {values(steady)}"
+  voted = words(point => @value(:voted, cycle, point)).join(" ")
+  "RESULT {cycle} {basis} A=agreed B=agreed C={verdict} {voted}"
 }
 
-fn run_cycle(edit controllers: [Client], cycle: Int) {
+fn run_cycle(plant: Plant, edit controllers: [Client], cycle: Int) {
   tasks.each(edit controllers, (index, controller) => {
-    is_c = index == 2
-    pressure = if is_c and 11 <= cycle <= 13 { drifted } else { steady }
-    reply = controller.ask("SUBMIT {cycle} {values(pressure)}")
-    if reply[0] != expected_result(cycle) { panic("cycle {cycle} has the wrong result") }
-    if is_c and cycle == 20 { _ = controller.ask(reply[2].replace("STATE", "ADOPT")) }
+    source = Source.all[index]
+    var values = words(point => plant.value(source, cycle, point))
+    if source is :b { values.reverse() }
+    reply = controller.ask("SUBMIT {cycle} {values.join(" ")}")
+    if reply[0] != plant.expected_result(cycle) { panic("cycle {cycle} has the wrong result") }
+    if source is :c and cycle == 20 { _ = controller.ask(reply[2].replace("STATE", "ADOPT")) }
   })
 }
 
-fn main() {
-  port = settings.port("PORT") else panic("PORT isn't set")
-  write_config()
-  first_run = start_voter(port)
+fn run(plant: Plant, port: net.Port) {
+  plant.write_config()
+  data = "data-{plant.pressure_count}"
+  first_run = start_voter(port, data)
   var controllers = ["A", "B", "C"].map(channel => sign_in(port, channel))
-  for cycle in 1..=last_cycle { run_cycle(edit controllers, cycle) }
+  for cycle in 1..=last_cycle { run_cycle(plant, edit controllers, cycle) }
   _ = exec.stop(first_run, :kill, 10s)
 
-  second_run = start_voter(port)
+  second_run = start_voter(port, data)
   var reader = sign_in(port, "A")
-  for cycle in 1..=last_cycle {
-    if reader.ask("RESULT {cycle}")[0] != expected_result(cycle) {
+  for cycle in 0..=last_cycle {
+    if reader.ask("RESULT {cycle}")[0] != plant.expected_result(cycle) {
       panic("cycle {cycle}'s result has changed")
     }
   }
 
   if exec.stop(second_run, :term, 10s) is not :exited(0) { panic("the voter didn't stop cleanly") }
+}
+
+fn main() {
+  port = settings.port("PORT") else panic("PORT isn't set")
+  run(Plant { pressure_count: point_count }, port)  // This one has the longest lines.
+  run(Plant { pressure_count: 600 }, port)
 }
