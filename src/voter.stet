@@ -75,6 +75,9 @@ pub fn Voter.submit(edit self, channel: Channel, ballot: Ballot) fails Refusal {
 
   claim (@latest.cycle != old @latest.cycle) == completes_cycle
   claim if completes_cycle { @counted == healthy_ballots(seats) }
+  claim if completes_cycle {
+    every i in 0..3 { is_truly_reported(self, seats[i], i) }
+  }
 
   // Until then, a channel changes only its own seat, and a healthy one's ballot is kept as it is.
   claim if not completes_cycle {
@@ -169,6 +172,10 @@ pub fn Voter.time_out(edit self, cycle: Cycle) {
   spec publishes = cycle == old @open_cycle() and ballots.size > 0
   claim (@latest.cycle != old @latest.cycle) == publishes
   claim @counted == if publishes { ballots } else { old @counted }
+  claim if publishes {
+    every i in 0..3 { is_truly_reported(self, old @seats[i], i) }
+  }
+
   claim every i in 0..3 {
     @seats[i].ballot == if publishes { none } else { old @seats[i].ballot }
   }
@@ -195,6 +202,7 @@ fn Voter.publish(edit self) {
   require @seats.any(seat => seat.counted_ballot() is not none)
   claim @latest.cycle == old @latest.cycle + 1 and @counted == healthy_ballots(old @seats)
   claim every seat in @seats { seat.ballot is none }
+  claim every i in 0..3 { is_truly_reported(self, old @seats[i], i) }
   claim every i in 0..3 { is_earned(self, old @seats[i], @seats[i].standing) }
   claim every i in 0..3 { is_fairly_judged(self, old @seats, i) }
 
@@ -231,6 +239,26 @@ spec fn with_ballot(seats: [Seat; 3], channel: Channel, ballot: Ballot) -> [Seat
 
 spec fn contradicts(seat: Seat, ballot: Ballot) -> Bool {
   seat.ballot is some(first) and first.cycle == ballot.cycle and first.values != ballot.values
+}
+
+// **Verdicts.** The latest result's word for a channel says what that channel did in the cycle.
+spec fn is_truly_reported(voter: Voter, before: Seat, index: Int) -> Bool {
+  is_healthy = before.standing is :healthy(_)
+  was_counted = is_healthy and before.ballot is not none
+  is_voted = voter.latest.outcome.rules is not none
+  match voter.latest.verdicts[index] {
+    :ignored => not is_healthy
+    :missing => is_healthy and before.ballot is none
+    :unconfirmed => was_counted and not is_voted
+    :agreed => was_counted and agrees_with_result(voter, before)
+    :outvoted => was_counted and is_voted and not agrees_with_result(voter, before)
+  }
+}
+
+spec fn agrees_with_result(voter: Voter, seat: Seat) -> Bool {
+  seat.ballot is some(ballot)
+    and voter.latest.outcome.rules is some(rules)
+    and vote.in_agreement(voter.plant, rules, ballot.values, voter.latest.outcome.values)
 }
 
 // **Probation.** Without adopting, an excluded channel stays excluded. A probation advances only a
