@@ -32,8 +32,24 @@ pub type Voter {
   }
   claim every method { @plant == old @plant }
 
+  // A voted result names two channels that agreed, and a safe one sides with nobody.
+  claim if @latest.outcome.rules is none {
+    every verdict in @latest.verdicts { verdict is not (:agreed | :outvoted) }
+  } else {
+    @latest.verdicts.count(verdict => verdict is :agreed) >= 2
+  }
+
   // **Standings.** Faults never exclude all three, which would leave nobody to judge a probation.
   claim @seats.any(seat => seat.standing is :healthy(_))
+
+  // No channel votes with its strikes at the limit, or stays on probation after a whole one.
+  claim every seat in @seats {
+    match seat.standing {
+      :healthy(strikes) => 0 <= strikes < @plant.strikes_to_exclude
+      :probation(clean, _) => 0 <= clean < @plant.probation_cycles
+      :excluded => true
+    }
+  }
 
   // A probation owes either the open cycle or, if it hasn't submitted, the latest one.
   claim every seat in @seats {
@@ -45,6 +61,11 @@ pub type Voter {
 pub Voter is store.Row
 
 pub fn Voter.new(plant: Plant) -> Voter {
+  claim result.plant == plant and result.latest.cycle == 0
+  claim vote.is_safe_state(plant, result.latest.outcome.values)
+  claim every verdict in result.latest.verdicts { verdict is :missing }
+  claim every seat in result.seats { seat.standing is :healthy(0) and seat.ballot is none }
+
   start = Result { cycle: 0, outcome: vote.vote(plant, []), verdicts: [Verdict.missing; 3] }
   Voter { plant, latest: start }
 }
