@@ -31,6 +31,26 @@ table is_at_fault(verdict: Verdict, missing_count: Int) -> Bool {
   :agreed or :unconfirmed or :ignored | _ => false
 }
 
+// **No escape.** However its good and bad cycles are mixed, a channel that's still healthy has been
+// outvoted fewer than `strikes_to_exclude` times more than it has agreed. Only the proof uses this.
+pub fn cannot_escape(plant: Plant, cycles: [(Verdict, Int)]) -> ProofOnly<Bool> {
+  claim result
+
+  var strikes = 0
+  for done, (verdict, missing_count) in cycles {
+    invariant net_faults(cycles[..done]) <= strikes and 0 <= strikes < plant.strikes_to_exclude
+
+    :healthy(now) = after_vote(plant, strikes, verdict, missing_count) else return proof_only(true)
+    strikes = now
+  }
+
+  proof_only(net_faults(cycles) < plant.strikes_to_exclude)
+}
+
+spec fn net_faults(cycles: [(Verdict, Int)]) -> Int {
+  cycles.count(cycle => cycle.0 is :outvoted) - cycles.count(cycle => cycle.0 is :agreed)
+}
+
 // Returns a channel's standing after the cycle of its probation that was due.
 pub fn after_trial(plant: Plant, clean: Int, due: Cycle, is_clean: Bool) -> Standing {
   if not is_clean { return :excluded }

@@ -129,6 +129,8 @@ pub fn Voter.submit(edit self, channel: Channel, ballot: Ballot) fails Refusal {
     }
   }
 
+  claim if completes_cycle { spares_agreeing_channels(self, seats) }
+
   if ballot.cycle > @open_cycle() { fail Refusal.early }
   if @seat(channel).ballot is some(first) and first.cycle == ballot.cycle and first != ballot {
     fail Refusal.conflict
@@ -211,6 +213,8 @@ pub fn Voter.time_out(edit self, cycle: Cycle) {
     }
   }
 
+  claim if publishes { spares_agreeing_channels(self, old @seats) }
+
   if @awaited_cycle() != cycle { return }
 
   if cycle == @open_cycle() { @publish() }
@@ -226,6 +230,7 @@ fn Voter.publish(edit self) {
   claim every i in 0..3 { is_truly_reported(self, old @seats[i], i) }
   claim every i in 0..3 { is_earned(self, old @seats[i], @seats[i].standing) }
   claim every i in 0..3 { is_fairly_judged(self, old @seats, i) }
+  claim spares_agreeing_channels(self, old @seats)
 
   tally = take_tally(@plant, @open_cycle(), @seats)
   var verdicts = [Verdict.missing; 3]
@@ -237,6 +242,20 @@ fn Voter.publish(edit self) {
 }
 
 fn take_tally(plant: Plant, cycle: Cycle, seats: [Seat; 3]) -> Tally {
+  // These two carry the vote's claims over from a list of values to the seats that they came from.
+  claim if result.outcome.rules is not none {
+    seats.count(seat => seat.standing is :healthy(_) and agrees_with(plant, result.outcome, seat))
+      >= 2
+  }
+
+  claim every i in 0..3 {
+    every j in 0..3 {
+      if i != j and are_healthy_and_agree(plant, seats[i], seats[j]) {
+        agrees_with(plant, result.outcome, seats[i])
+      }
+    }
+  }
+
   ballots = seats.filter_map(seat => seat.counted_ballot())
   Tally {
     cycle,
@@ -267,19 +286,20 @@ spec fn is_truly_reported(voter: Voter, before: Seat, index: Int) -> Bool {
   is_healthy = before.standing is :healthy(_)
   was_counted = is_healthy and before.ballot is not none
   is_voted = voter.latest.outcome.rules is not none
+  agrees = agrees_with(voter.plant, voter.latest.outcome, before)
   match voter.latest.verdicts[index] {
     :ignored => not is_healthy
     :missing => is_healthy and before.ballot is none
     :unconfirmed => was_counted and not is_voted
-    :agreed => was_counted and agrees_with_result(voter, before)
-    :outvoted => was_counted and is_voted and not agrees_with_result(voter, before)
+    :agreed => was_counted and agrees
+    :outvoted => was_counted and is_voted and not agrees
   }
 }
 
-spec fn agrees_with_result(voter: Voter, seat: Seat) -> Bool {
+spec fn agrees_with(plant: Plant, outcome: Outcome, seat: Seat) -> Bool {
   seat.ballot is some(ballot)
-    and voter.latest.outcome.rules is some(rules)
-    and vote.in_agreement(voter.plant, rules, ballot.values, voter.latest.outcome.values)
+    and outcome.rules is some(rules)
+    and vote.in_agreement(plant, rules, ballot.values, outcome.values)
 }
 
 // **Probation.** Without adopting, an excluded channel stays excluded. A probation advances only a
@@ -308,22 +328,47 @@ spec fn is_earned(voter: Voter, before: Seat, after: Standing) -> Bool {
 }
 
 // **Strikes.** A healthy channel gets one exactly when it's outvoted or is the only one missing,
-// and is excluded exactly when they reach the limit.
+// and is excluded exactly when they reach the limit. It loses just one when it agrees with a voted
+// result, and otherwise keeps them all.
 spec fn is_fairly_judged(voter: Voter, before: [Seat; 3], index: Int) -> Bool {
   :healthy(strikes) = before[index].standing else return true
-  Outcome { rules, values } = voter.latest.outcome
-  is_at_fault = match before[index].ballot {
-    some(ballot) =>
-      rules is some(used) and not vote.in_agreement(voter.plant, used, ballot.values, values)
-    none => before.count(seat => seat.standing is :healthy(_) and seat.ballot is none) == 1
+  agrees = agrees_with(voter.plant, voter.latest.outcome, before[index])
+  is_at_fault = if before[index].ballot is none {
+    before.count(seat => seat.standing is :healthy(_) and seat.ballot is none) == 1
+  } else {
+    voter.latest.outcome.rules is not none and not agrees
   }
 
+  is_forgiven = strikes > 0 and agrees
+  owed = if is_at_fault { strikes + 1 } else if is_forgiven { strikes - 1 } else { strikes }
   match voter.seats[index].standing {
-    :healthy(now) if is_at_fault => now == strikes + 1 and now < voter.plant.strikes_to_exclude
-    :healthy(now) => now <= max(strikes, 0)
-    :excluded => is_at_fault and strikes + 1 >= voter.plant.strikes_to_exclude
+    :healthy(now) => now == owed and owed < voter.plant.strikes_to_exclude
+    :excluded => owed == voter.plant.strikes_to_exclude
     :probation(_, _) => false
   }
+}
+
+// Whatever the third does, two healthy channels that agree even by the two-channel rules get a
+// voted result, and neither is any worse off for it.
+spec fn spares_agreeing_channels(voter: Voter, before: [Seat; 3]) -> Bool {
+  every i in 0..3 {
+    every j in 0..3 {
+      if i != j and are_healthy_and_agree(voter.plant, before[i], before[j]) {
+        voter.latest.verdicts[i] is :agreed
+          and before[i].standing is :healthy(strikes)
+          and voter.seats[i].standing is :healthy(now)
+          and now <= strikes
+      }
+    }
+  }
+}
+
+spec fn are_healthy_and_agree(plant: Plant, a: Seat, b: Seat) -> Bool {
+  a.standing is :healthy(_)
+    and b.standing is :healthy(_)
+    and a.ballot is some(first)
+    and b.ballot is some(second)
+    and vote.in_agreement(plant, :pair, first.values, second.values)
 }
 
 spec fn keeps_health(before: Seat, after: Seat) -> Bool {
