@@ -41,6 +41,9 @@ pub type Voter {
 
   // **Standings.** Faults never exclude all three, which would leave nobody to judge a probation.
   claim @seats.any(seat => seat.standing is :healthy(_))
+  claim every method {
+    every i in 0..3 { takes_no_shortcut(old self, self, i) }
+  }
 
   // No channel votes with its strikes at the limit, or stays on probation after a whole one.
   claim every seat in @seats {
@@ -112,15 +115,22 @@ pub fn Voter.submit(edit self, channel: Channel, ballot: Ballot) fails Refusal {
     identical(self, old self)
   }
 
-  // No ballot is made up or altered.
+  // No ballot is made up, altered or dropped, and one on probation waits if its cycle is open.
+  spec is_on_trial = succeeds
+    and ballot.cycle == old @open_cycle()
+    and old @seat(channel).standing is :probation(_, owed)
+    and owed == ballot.cycle
   claim completes_cycle or @counted == old @counted
   claim every i in 0..3 {
-    kept = @seats[i].ballot
-    kept is none or kept == old @seats[i].ballot or kept == seats[i].ballot
+    kept = if is_counted or is_on_trial { seats[i].ballot } else { old @seats[i].ballot }
+    @seats[i].ballot == if completes_cycle { none } else { kept }
   }
 
   // Standings change only by the rules for probation and for strikes.
-  claim every i in 0..3 { is_earned(self, seats[i], @seats[i].standing) }
+  claim if succeeds {
+    every i in 0..3 { is_earned(self, seats[i], @seats[i].standing, none) }
+  }
+
   claim every i in 0..3 {
     if completes_cycle {
       is_fairly_judged(self, seats, i)
@@ -183,6 +193,13 @@ pub fn Voter.adopt(edit self, channel: Channel, cycle: Cycle, values: Values) fa
 // The cycle whose clock is running. That starts with its first ballot from a healthy channel, and
 // runs on after the result for a channel on probation, until the next cycle's starts.
 pub fn Voter.awaited_cycle(self) -> Cycle? {
+  spec has_begun = healthy_ballots(@seats).size > 0
+  spec is_owed = any seat in @seats { seat.standing is :probation(_, due) and due == @latest.cycle }
+  claim (result is not none) == (has_begun or is_owed)
+  claim if result is some(cycle) {
+    cycle == @latest.cycle + if has_begun { 1 } else { 0 }
+  }
+
   if @seats.any(seat => seat.counted_ballot() is not none) { return @open_cycle() }
 
   if @seats.any(seat => seat.owes(@latest.cycle)) { @latest.cycle } else { none }
@@ -203,8 +220,16 @@ pub fn Voter.time_out(edit self, cycle: Cycle) {
     @seats[i].ballot == if publishes { none } else { old @seats[i].ballot }
   }
 
+  // It's too late for a probation's ballot, unless the next cycle's clock has taken over.
+  spec is_over = publishes or (cycle == old @latest.cycle and ballots.size == 0)
+  spec timed_out = if is_over { some(cycle) } else { none }
+  claim @awaited_cycle() != cycle
+
   // Standings change only by the rules for probation and for strikes.
-  claim every i in 0..3 { is_earned(self, old @seats[i], @seats[i].standing) }
+  claim every i in 0..3 {
+    is_earned(self, old @seats[i], @seats[i].standing, timed_out)
+  }
+
   claim every i in 0..3 {
     if publishes {
       is_fairly_judged(self, old @seats, i)
@@ -228,7 +253,7 @@ fn Voter.publish(edit self) {
   claim @latest.cycle == old @latest.cycle + 1 and @counted == healthy_ballots(old @seats)
   claim every seat in @seats { seat.ballot is none }
   claim every i in 0..3 { is_truly_reported(self, old @seats[i], i) }
-  claim every i in 0..3 { is_earned(self, old @seats[i], @seats[i].standing) }
+  claim every i in 0..3 { is_earned(self, old @seats[i], @seats[i].standing, none) }
   claim every i in 0..3 { is_fairly_judged(self, old @seats, i) }
   claim spares_agreeing_channels(self, old @seats)
 
@@ -302,27 +327,43 @@ spec fn agrees_with(plant: Plant, outcome: Outcome, seat: Seat) -> Bool {
     and vote.in_agreement(plant, rules, ballot.values, outcome.values)
 }
 
-// **Probation.** Without adopting, an excluded channel stays excluded. A probation advances only a
-// cycle at a time, on a ballot that agrees with every healthy one, and ends only after the last.
-spec fn is_earned(voter: Voter, before: Seat, after: Standing) -> Bool {
-  match before.standing {
-    :healthy(_) => after is not :probation(_, _)
-    :excluded => after is :excluded
-    :probation(clean, due) => {
-      was_clean = before.ballot is some(ballot)
-        and ballot.cycle == due
-        and voter.latest.cycle == due
-        and voter.counted.size > 0
-        and every other in voter.counted {
-          vote.in_agreement(voter.plant, :pair, ballot.values, other.values)
-        }
+// **Probation.** Without adopting, an excluded channel stays excluded. A probation is judged as
+// soon as the cycle that's due has both its ballot and a result. It ends in exclusion exactly when
+// that ballot disagrees with a healthy one, or the cycle is skipped or missed.
+spec fn is_earned(voter: Voter, before: Seat, after: Standing, timed_out: Cycle?) -> Bool {
+  if before.standing is :healthy(_) { return after is not :probation(_, _) }
+  :probation(clean, due) = before.standing else return after is :excluded
 
-      match after {
-        :excluded => true
-        :healthy(_) => was_clean and clean + 1 >= voter.plant.probation_cycles
-        :probation(new_clean, new_due) =>
-          after == before.standing or (was_clean and new_clean == clean + 1 and new_due == due + 1)
-      }
+  if before.ballot is some(ballot) and ballot.cycle == due and voter.latest.cycle == due {
+    was_clean = voter.counted.size > 0 and every other in voter.counted {
+      vote.in_agreement(voter.plant, :pair, ballot.values, other.values)
+    }
+
+    return match after {
+      :excluded => not was_clean
+      :healthy(strikes) => was_clean and clean + 1 == voter.plant.probation_cycles and strikes == 0
+      :probation(new_clean, new_due) =>
+        was_clean and new_clean == clean + 1 < voter.plant.probation_cycles and new_due == due + 1
+    }
+  }
+
+  is_skipped = before.ballot is some(later) and later.cycle > due
+  is_missed = timed_out == due or voter.latest.cycle > due
+  if is_skipped or is_missed { after is :excluded } else { after == before.standing }
+}
+
+// No method, even one that's added later, can forgive a channel between results, or let one back
+// without a probation that starts from nothing and gains a cycle at a time.
+spec fn takes_no_shortcut(before: Voter, after: Voter, index: Int) -> Bool {
+  now = after.seats[index].standing
+  match before.seats[index].standing {
+    :healthy(strikes) => after.latest.cycle != before.latest.cycle or now == :healthy(strikes)
+    :excluded => now is :excluded | :probation(0, _)
+    :probation(clean, due) => match now {
+      :healthy(_) => clean + 1 == after.plant.probation_cycles and due == after.latest.cycle
+      :probation(new_clean, _) =>
+        new_clean <= clean or (new_clean == clean + 1 and due == after.latest.cycle)
+      :excluded => true
     }
   }
 }
