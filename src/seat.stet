@@ -17,16 +17,22 @@ pub fn Seat.counted_ballot(self) -> Ballot? {
 
 pub fn Seat.is_missing(self) -> Bool { @standing is :healthy(_) and @ballot is none }
 
+pub fn Seat.fits(self, plant: Plant) -> Bool {
+  if @ballot is some(ballot) { plant.fits(ballot.values) } else { true }
+}
+
 pub fn Seat.owes(self, cycle: Cycle) -> Bool { @standing is :probation(_, due) and due == cycle }
 
 pub fn Seat.verdict(self, plant: Plant, outcome: Outcome) -> Verdict {
+  require @fits(plant) and plant.fits(outcome.values)
+
   if @standing is not :healthy(_) { return :ignored }
   ballot = @ballot else return :missing
   rules = outcome.rules else return :unconfirmed
   if vote.agree(plant, rules, ballot.values, outcome.values) { :agreed } else { :outvoted }
 }
 
-pub fn Seat.standing_after(self, plant: Plant, tally: Tally) -> Standing {
+pub inline fn Seat.standing_after(self, plant: Plant, tally: Tally) -> Standing {
   match @standing {
     :healthy(strikes) =>
       standing.after_vote(plant, strikes, @verdict(plant, tally.outcome), tally.missing_count)
@@ -42,5 +48,7 @@ pub fn Seat.standing_after(self, plant: Plant, tally: Tally) -> Standing {
 // A ballot on probation has to agree with every healthy one by the two-channel rules. The outcome
 // won't do instead, since it's the safe state when only one healthy channel is left.
 pub fn is_clean(plant: Plant, ballot: Ballot, counted: [Ballot]) -> Bool {
+  require plant.fits(ballot.values) and counted.all(other => plant.fits(other.values))
+
   counted.all(other => vote.agree(plant, :pair, ballot.values, other.values))
 }

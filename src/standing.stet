@@ -1,5 +1,5 @@
 // How a channel earns and loses the right to vote.
-import ./channel { Cycle }
+import ./channel { Cycle, next_cycle }
 import ./plant { Plant }
 
 // Only a healthy channel votes. One on probation has had `clean` good cycles in a row, and has to
@@ -17,6 +17,8 @@ pub type Verdict =
 // Returns a healthy channel's standing after a cycle. A good cycle takes off only one strike, so
 // that a channel which is wrong more often than right is still excluded in the end.
 pub fn after_vote(plant: Plant, strikes: Int, verdict: Verdict, missing_count: Int) -> Standing {
+  require 0 <= strikes < plant.strikes_to_exclude
+
   if verdict is :agreed { return :healthy(max(strikes - 1, 0)) }
   if not is_at_fault(verdict, missing_count) { return :healthy(strikes) }
 
@@ -53,7 +55,13 @@ spec fn net_faults(cycles: [(Verdict, Int)]) -> Int {
 
 // Returns a channel's standing after the cycle of its probation that was due.
 pub fn after_trial(plant: Plant, clean: Int, due: Cycle, is_clean: Bool) -> Standing {
+  require clean < plant.probation_cycles
+
   if not is_clean { return :excluded }
 
-  if clean + 1 < plant.probation_cycles { :probation(clean + 1, due + 1) } else { :healthy(0) }
+  if clean + 1 < plant.probation_cycles {
+    :probation(clean + 1, next_cycle(due))
+  } else {
+    :healthy(0)
+  }
 }

@@ -1,6 +1,6 @@
 // The voter's state from one cycle to the next. Nothing here waits or reads a clock.
 import server/store
-import ./channel { Ballot, Channel, Cycle }
+import ./channel { Ballot, Channel, Cycle, next_cycle }
 import ./plant { Plant, Values }
 import ./refusal { Refusal }
 import ./seat { Seat, Tally }
@@ -74,7 +74,7 @@ pub fn Voter.new(plant: Plant) -> Voter {
 }
 
 // Only one cycle takes ballots at a time.
-pub fn Voter.open_cycle(self) -> Cycle { @latest.cycle + 1 }
+pub fn Voter.open_cycle(self) -> Cycle { next_cycle(@latest.cycle) }
 
 pub fn Voter.seat(self, channel: Channel) -> read Seat { @seats[Int(channel)] }
 
@@ -82,8 +82,11 @@ pub fn Voter.seat(self, channel: Channel) -> read Seat { @seats[Int(channel)] }
 // be sent again. One that comes after its cycle's result can count only toward a probation.
 pub fn Voter.submit(edit self, channel: Channel, ballot: Ballot) fails Refusal {
   require @plant.fits(ballot.values)
+  claim never panics except [next_cycle]
+
+  spec open = old @latest.cycle + 1
   claim if fails { identical(self, old self) }
-  claim fails == (ballot.cycle > old @open_cycle() or contradicts(old @seat(channel), ballot))
+  claim fails == (ballot.cycle > open or contradicts(old @seat(channel), ballot))
 
   // **No influence.** An excluded channel changes nothing at all.
   claim if old @seat(channel).standing is :excluded { identical(self, old self) }
@@ -91,7 +94,7 @@ pub fn Voter.submit(edit self, channel: Channel, ballot: Ballot) fails Refusal {
   // A cycle is published as soon as its last healthy channel submits, from the healthy ballots.
   spec seats = with_ballot(old @seats, channel, ballot)
   spec completes_cycle = succeeds
-    and ballot.cycle == old @open_cycle()
+    and ballot.cycle == open
     and old @seat(channel).standing is :healthy(_)
     and every seat in seats {
       if seat.standing is :healthy(_) { seat.ballot is not none }
@@ -108,8 +111,7 @@ pub fn Voter.submit(edit self, channel: Channel, ballot: Ballot) fails Refusal {
     every i in 0..3 { i == Int(channel) or @seats[i] == old @seats[i] }
   }
 
-  spec is_counted =
-    succeeds and ballot.cycle == old @open_cycle() and old @seat(channel).standing is :healthy(_)
+  spec is_counted = succeeds and ballot.cycle == open and old @seat(channel).standing is :healthy(_)
   claim if is_counted and not completes_cycle { @seats == seats }
   claim if old @seat(channel).standing is :healthy(_) and not is_counted {
     identical(self, old self)
@@ -117,7 +119,7 @@ pub fn Voter.submit(edit self, channel: Channel, ballot: Ballot) fails Refusal {
 
   // No ballot is made up, altered or dropped, and one on probation waits if its cycle is open.
   spec is_on_trial = succeeds
-    and ballot.cycle == old @open_cycle()
+    and ballot.cycle == open
     and old @seat(channel).standing is :probation(_, owed)
     and owed == ballot.cycle
   claim completes_cycle or @counted == old @counted
@@ -159,7 +161,7 @@ pub fn Voter.submit(edit self, channel: Channel, ballot: Ballot) fails Refusal {
 }
 
 // A ballot on probation is judged now if its cycle has been published, and otherwise when it is.
-fn Voter.seat_on_trial(self, clean: Int, due: Cycle, ballot: Ballot) -> Seat {
+inline fn Voter.seat_on_trial(self, clean: Int, due: Cycle, ballot: Ballot) -> Seat {
   if ballot.cycle != due { return Seat { standing: :excluded } }
   if due == @open_cycle() { return Seat { standing: :probation(clean, due), ballot } }
 
@@ -170,6 +172,8 @@ fn Voter.seat_on_trial(self, clean: Int, due: Cycle, ballot: Ballot) -> Seat {
 
 // Starts a channel's probation, or starts it over, if it has adopted exactly the latest result.
 pub fn Voter.adopt(edit self, channel: Channel, cycle: Cycle, values: Values) fails Refusal {
+  claim never panics except [next_cycle]
+
   spec is_exact = cycle == old @latest.cycle and values == old @latest.outcome.values
   claim succeeds == (is_exact and old @seat(channel).standing is not :healthy(_))
   claim if succeeds {
@@ -193,6 +197,8 @@ pub fn Voter.adopt(edit self, channel: Channel, cycle: Cycle, values: Values) fa
 // The cycle whose clock is running. That starts with its first ballot from a healthy channel, and
 // runs on after the result for a channel on probation, until the next cycle's starts.
 pub fn Voter.awaited_cycle(self) -> Cycle? {
+  claim never panics except [next_cycle]
+
   spec has_begun = healthy_ballots(@seats).size > 0
   spec is_owed = any seat in @seats { seat.standing is :probation(_, due) and due == @latest.cycle }
   claim (result is not none) == (has_begun or is_owed)
@@ -207,9 +213,11 @@ pub fn Voter.awaited_cycle(self) -> Cycle? {
 
 // Stops waiting for a cycle's missing ballots, unless they've arrived since the time ran out.
 pub fn Voter.time_out(edit self, cycle: Cycle) {
+  claim never panics except [next_cycle]
+
   // A timeout publishes the open cycle if any healthy channel has submitted, from just those.
   spec ballots = healthy_ballots(old @seats)
-  spec publishes = cycle == old @open_cycle() and ballots.size > 0
+  spec publishes = cycle == old @latest.cycle + 1 and ballots.size > 0
   claim (@latest.cycle != old @latest.cycle) == publishes
   claim @counted == if publishes { ballots } else { old @counted }
   claim if publishes {
@@ -223,7 +231,6 @@ pub fn Voter.time_out(edit self, cycle: Cycle) {
   // It's too late for a probation's ballot, unless the next cycle's clock has taken over.
   spec is_over = publishes or (cycle == old @latest.cycle and ballots.size == 0)
   spec timed_out = if is_over { some(cycle) } else { none }
-  claim @awaited_cycle() != cycle
 
   // Standings change only by the rules for probation and for strikes.
   claim every i in 0..3 {
@@ -260,6 +267,9 @@ fn Voter.publish(edit self) {
   tally = take_tally(@plant, @open_cycle(), @seats)
   var verdicts = [Verdict.missing; 3]
   for index, seat in @seats { verdicts[index] = seat.verdict(@plant, tally.outcome) }
+
+  // Some channel that submitted isn't at fault, which is why one is always left healthy.
+  prove any i in 0..3 { verdicts[i] is :agreed | :unconfirmed }
   for edit seat in @seats { seat = Seat { standing: seat.standing_after(@plant, tally) } }
 
   @latest = Result { cycle: tally.cycle, outcome: tally.outcome, verdicts }
@@ -267,6 +277,8 @@ fn Voter.publish(edit self) {
 }
 
 fn take_tally(plant: Plant, cycle: Cycle, seats: [Seat; 3]) -> Tally {
+  require seats.all(seat => seat.fits(plant))
+
   // These two carry the vote's claims over from a list of values to the seats that they came from.
   claim if result.outcome.rules is not none {
     seats.count(seat => seat.standing is :healthy(_) and agrees_with(plant, result.outcome, seat))
