@@ -302,6 +302,17 @@ fn take_tally(plant: Plant, cycle: Cycle, seats: [Seat; 3]) -> Tally {
   }
 }
 
+// A probation is judged against the healthy ballots, and not the result. Still, no channel can earn
+// its way back with values that are at odds with what the plant was told.
+pub proof fn clean_ballot_agrees_with_result(voter: Voter, values: Values) {
+  require voter.latest.outcome.rules is not none
+  require every other in voter.counted {
+    vote.in_agreement(voter.plant, :pair, values, other.values)
+  }
+
+  claim vote.in_agreement(voter.plant, :pair, values, voter.latest.outcome.values)
+}
+
 // ## The terms that the claims use
 
 spec fn healthy_ballots(seats: [Seat]) -> [Ballot] {
