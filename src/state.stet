@@ -21,8 +21,53 @@ pub State is saved_state.Stored {
     results_are_fixed = after.results.all_old_rows(before.results, _ => false)
     kept = tx.keeps_rule("a published result is never changed or removed", results_are_fixed)
     proved require kept
+
+    goes_on = tx.keeps_rule("the run goes on a cycle at a time", after.follows(before))
+    proved require goes_on
+
+    published = after.published_since(before)
+    only_published = after.results.all_changes(
+      before.results,
+      (cycle, _, saved) => published?.cycle == cycle and saved == published,
+    )
+    is_faithful = tx.keeps_rule("a result is saved as published, under its cycle", only_published)
+    proved require is_faithful
+
+    has_published = if published is some(result) { after.results.has(result.cycle) } else { true }
+    is_complete = tx.keeps_rule("a result is saved in the change that publishes it", has_published)
+    proved require is_complete
+
+    if not tx.skips_proof {
+      proved require if before.has_whole_run() { after.has_whole_run() }
+    }
   }
 }
+
+// The voter is never removed, started over or given another plant, and passes over no result.
+fn State.follows(self, before: State) -> Bool {
+  now = @voter else return before.voter is none
+  was = before.voter else return now.latest.cycle == 0
+  now.plant == was.plant and (now.latest == was.latest or now.latest.cycle - 1 == was.latest.cycle)
+}
+
+fn State.published_since(self, before: State) -> Result? {
+  now = try @voter
+  if before.voter?.latest.cycle == now.latest.cycle { none } else { now.latest }
+}
+
+// Each cycle up to the voter's latest has its own result, the last is the voter's, and there are no
+// others.
+spec fn State.has_whole_run(self) -> Bool {
+  now = @voter else return every cycle: Cycle { @results.row(cycle) is none }
+  @results.row(now.latest.cycle) == now.latest and every cycle: Cycle {
+    match @results.row(cycle) {
+      some(saved) => cycle <= now.latest.cycle and saved.cycle == cycle
+      none => cycle > now.latest.cycle
+    }
+  }
+}
+
+pub proof fn new_store_has_whole_run() { claim State {}.has_whole_run() }
 
 // Starts a run in a new store. Returns false if the store holds the run of a different plant, whose
 // results would be misread with this one's names.
@@ -37,7 +82,14 @@ pub fn State.set_up(edit self, plant: Plant) -> Bool {
 
 pub fn State.current(self) -> read Voter { @voter else panic("main sets up the voter first") }
 
-pub fn State.result(self, cycle: Cycle) -> Result? { @results.get(cycle) }
+pub fn State.result(self, cycle: Cycle) -> Result? {
+  claim result == @results.row(cycle)
+  claim if @has_whole_run() and @voter is some(now) {
+    result?.cycle == if cycle <= now.latest.cycle { some(cycle) } else { none }
+  }
+
+  @results.get(cycle)
+}
 
 // Edits the voter, and keeps the result that it published, if any.
 fn State.edit_voter<E>(edit self, step: fn(edit Voter) fails E) {
