@@ -7,7 +7,13 @@ pub table Channel | label: Str {
   c               | "C"
 }
 
-pub fn with_label(label: Str) -> Channel? { Channel.all.first_where(each => each.label == label) }
+pub fn with_label(label: Str) -> Channel? {
+  claim (result == :a) == (label == "A")
+  claim (result == :b) == (label == "B")
+  claim (result == :c) == (label == "C")
+
+  Channel.all.first_where(each => each.label == label)
+}
 
 // The controllers count cycles from 1. Cycle 0 is the safe state that the voter starts in.
 pub type Cycle = Int where 0 <= it

@@ -212,6 +212,36 @@ test "a client has to begin with a valid token" {
   })
 }
 
+// Signs in as A and as strangers, and puts A's token where it doesn't belong. Returns the replies.
+fn probe_as_a(world: Str) -> List<Text> {
+  var replies = List<Text>()
+  for index, guess in ["the-secret-token-of-", "the-secret-token-of-B2", "B", "B:{token("A")}"] {
+    replies.push(send("stranger {index} in {world}", "HELLO {guess}"))
+  }
+
+  own = token("A")
+  for request in ["HELLO {own}", "HELLO {own}", "RESULT {own}", "ADOPT 0 p={own} v=open", own] {
+    replies.push(send("A in {world}", request))
+  }
+
+  replies
+}
+
+test "no reply depends on the other clients' tokens, and no token is sent, logged or saved" {
+  with_server(() => {
+    since = checkpoint()
+    _ = submit_together(1, ["p=50 v=open", "p=50 v=open", "p=50 v=open"])
+    replies = probe_as_a("one world")
+    expect not replies.any(reply => reply.contains("secret"))
+
+    send_sigterm()
+    start(["TOKENS=C:quite-another-secret,B:yet-one-more-secret,A:{token("A")}"])
+    expect probe_as_a("another") == replies
+    expect since.places_reached("secret") == []
+    expect scenarios.count_writes_containing("secret") == 0
+  })
+}
+
 test "a client that has signed in may stay silent" {
   with_server(() => {
     scenarios.wait(1h, jumps: 10)

@@ -6,9 +6,11 @@ import server/config
 import server/listener
 import server/store
 import ./channel { Ballot, Channel, Cycle }
+import ./plant { Values }
 import ./protocol
 import ./refusal { Refusal }
 import ./state { database }
+import ./voter { Voter }
 
 // How much longer than the cycle's timeout a SUBMIT waits, to allow for a slow disk.
 const extra_patience = 5s
@@ -24,6 +26,16 @@ pub fn handle_connection(
   tokens: config.Tokens,
   timeout: Duration,
 ) {
+  // A request is handled only after a sign-in, and for the channel that the token belongs to.
+  claim before respond(from, _, _) {
+    last sign_in returned some(owner) and from == channel.with_label(owner)
+  }
+
+  // Until then, the client is sent nothing that depends on the tokens or on the voter.
+  claim before listener.Connection.send(_, bytes) {
+    sign_in returned some(_) or bytes == "ERR denied\n"
+  }
+
   connection.mark_idle()  // A shutdown doesn't wait for a connection that is between requests.
   name =
     sign_in(edit connection, tokens) else return connection.send(protocol.format_refusal(:denied))
@@ -62,6 +74,10 @@ pub fn send_goodbye(socket: net.Conn, reason: listener.EndReason) {
 
 // Returns the name that the client's token belongs to.
 fn sign_in(edit connection: listener.Connection, tokens: config.Tokens) -> Text? {
+  claim if succeeds and result is some(owner) {
+    last auth_throttle.verify_token_text returned :valid(verified) and verified == owner
+  }
+
   token = try protocol.parse_hello(connection.read_line(protocol.max_line_size))
   match auth_throttle.verify_token_text(connection.socket, token, tokens) {
     :valid(name) => name
@@ -70,26 +86,52 @@ fn sign_in(edit connection: listener.Connection, tokens: config.Tokens) -> Text?
 }
 
 fn respond(own_channel: Channel?, line: [u8], timeout: Duration) -> Text {
+  // The voter gets just what was asked, and only in the client's own name. An observer has none.
+  claim before submit(sender, sent, _) {
+    own_channel == sender and last protocol.parse returned :submit(asked) and asked == sent
+  }
+
+  claim before adopt(sender, adopted_cycle, adopted) {
+    own_channel == sender
+      and last protocol.parse returned :adopt(asked_cycle, asked)
+      and asked_cycle == adopted_cycle
+      and asked == adopted
+  }
+
+  claim never uses state.change_voter except [submit, adopt]
+  claim never uses Voter.time_out
+
   request = protocol.parse(database.state().current().plant, line)
   match request {
     :status => status()
     :result(cycle) => report(cycle)
     :submit(ballot) => submit(own_channel else fail Refusal.observer, ballot, timeout)
-    :adopt(cycle, values) => {
-      from = own_channel else fail Refusal.observer
-      state.change_voter(voter => voter.adopt(from, cycle, values))
-      status()
-    }
+    :adopt(cycle, values) => adopt(own_channel else fail Refusal.observer, cycle, values)
   }
 }
 
 fn submit(from: Channel, ballot: Ballot, timeout: Duration) -> Text {
+  claim before Voter.submit(_, sender, sent) { sender == from and sent == ballot }
+  claim never uses Voter.adopt
+  claim before report(cycle) { cycle == ballot.cycle }
+
   state.change_voter(voter => voter.submit(from, ballot))
   if not state.wait_until(timeout + extra_patience, voter => voter.latest.cycle >= ballot.cycle) {
     fail Refusal.pending
   }
 
   report(ballot.cycle)
+}
+
+fn adopt(from: Channel, cycle: Cycle, values: Values) -> Text {
+  claim before Voter.adopt(_, sender, adopted_cycle, adopted) {
+    sender == from and adopted_cycle == cycle and adopted == values
+  }
+
+  claim never uses Voter.submit
+
+  state.change_voter(voter => voter.adopt(from, cycle, values))
+  status()
 }
 
 fn status() -> Text {
