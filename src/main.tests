@@ -195,6 +195,70 @@ test "a channel on probation isn't waited for, and is excluded if it misses the 
   })
 }
 
+test "a channel that isn't healthy doesn't start a cycle's clock" {
+  with_server(() => {
+    exclude_c()
+    if each(true, false) { _ = send("C", "ADOPT 2 p=51 v=open") }
+    post("C", "SUBMIT 3 p=50 v=open")
+    scenarios.wait(900ms)
+    since = checkpoint()
+    expect send("A", "SUBMIT 3 p=50 v=open").starts_with("RESULT 3 safe ")
+    expect 1000 <= checkpoint().at - since.at < 1200
+  })
+}
+
+test "a cycle gets a whole timeout, though the last one's clock still ran for a probation" {
+  with_server(() => {
+    exclude_c()
+    _ = send("C", "ADOPT 2 p=51 v=open")
+    _ = submit_together(3, ["p=50 v=open", "p=50 v=open"])
+    scenarios.wait(500ms)
+    post("A", "SUBMIT 4 p=50 v=open")
+    scenarios.wait(600ms)
+    expect send("C", "SUBMIT 3 p=50 v=open").contains("C=probation:1/2")
+    expect send("B", "SUBMIT 4 p=50 v=open").starts_with("RESULT 4 pair ")
+  })
+}
+
+test "later submissions, and repeats, don't put a timeout off" {
+  with_server(() => {
+    since = checkpoint()
+    post("A", "SUBMIT 1 p=50 v=open")
+    scenarios.wait(300ms)
+    post("A again", "HELLO {token("A")}\nSUBMIT 1 p=50 v=open")
+    scenarios.wait(200ms)
+    expect send("B", "SUBMIT 1 p=50 v=open").starts_with("RESULT 1 pair ")
+    expect 1000 <= checkpoint().at - since.at < 1200
+  })
+}
+
+test "a submission that races the timeout is either counted or missing, for everyone" {
+  with_server(() => {
+    delay = each(999ms, 1s, 1001ms)
+    replies = simulate(only: [], () => tasks.map_index(3, i => {
+      if i == 2 { _ = tasks.sleep(delay) }
+      send(clients[i], "SUBMIT 1 p={50 + i * i} v=open")
+    }))
+
+    expect replies.all(reply => reply == send("observer", "RESULT 1"))
+    expect first_line(replies[0]) == "RESULT 1 triple A=agreed B=agreed C=outvoted p=51 v=open"
+      or first_line(replies[0]) == "RESULT 1 pair A=agreed B=agreed C=missing p=50.5 v=open"
+  })
+}
+
+test "an ADOPT that races the next result is either stale, or owes that cycle" {
+  with_server(() => {
+    exclude_c()
+    post("A", "SUBMIT 3 p=50 v=open")
+    requests = [("B", "SUBMIT 3 p=50 v=open"), ("C", "ADOPT 2 p=51 v=open")]
+    replies = simulate(only: [], () => tasks.map(requests, ((name, line)) => send(name, line)))
+    expect first_line(replies[0]) == "RESULT 3 pair A=agreed B=agreed C=ignored p=50 v=open"
+
+    expected = if replies[1] == "ERR stale" { "C=excluded" } else { "C=probation:1/2" }
+    expect send("C", "SUBMIT 3 p=50 v=open").contains(expected)
+  })
+}
+
 test "a channel can't run ahead, and an observer can't submit" {
   with_server(() => {
     expect send("A", "SUBMIT 2 p=50 v=open") == "ERR early"
@@ -275,12 +339,24 @@ test "the voter won't start on a bad config, or on another config's data" {
       (`"v"`, `"V"`, "lower-case"),
       (`"pair_tolerance": 1`, `"pair_tolerance": 3`, "more than tolerance"),
       (`"probation_cycles": 2`, `"probation_cycles": 0`, "probation_cycles"),
+      (`"strikes_to_exclude": 2`, `"strikes_to_exclude": 0`, "strikes_to_exclude"),
+      (`"safe": 0`, `"safe": 0.0001`, "safe"),
+      (`"tolerance": 2`, `"tolerance": -2`, "tolerance"),
+      (`"v"`, `"` + "v".repeat(33) + `"`, "1 to 32"),
+      (`"tolerance": 2`, `"tolerance": 3`, "another config"),
       (`"closed"`, `"open"`, "another config"),
     )
     write_file("plant.json", plant_json.replace(from, to))
     ended = run_command(arguments)
     expect ended.exit_code == 2
     expect ended.stderr.contains(complaint)
+  })
+}
+
+test "the voter won't start with a timeout of 0" {
+  with_server(() => {
+    send_sigterm()
+    expect run_command("{arguments} --timeout 0s").exit_code == 2
   })
 }
 
@@ -361,6 +437,10 @@ test "whatever fails, a result that anyone was told is kept, and so is an exclus
     for reply in replies {
       if reply.starts_with("RESULT") { expect reply == afterward }
     }
+
+    // The voter and its saved results have stayed in step.
+    has_published = afterward.starts_with("RESULT 2 ")
+    expect send("newcomer", "RESULT 2") == if has_published { afterward[..] } else { "ERR pending" }
   })
 }
 
