@@ -6,6 +6,7 @@ SPEC.md is a brief, so these were decided here. Each is the owner's to overrule.
 - **Do two channels have to agree on everything?** Yes. If no two agree on every pressure and every valve, the whole answer is the safe state, and not just the points in dispute.
 - **Who is at fault when the last two channels disagree?** Nobody can tell, so neither is excluded, and the answer is the safe state for as long as it lasts. Switching the bad one off gets it excluded.
 - **Does "no influence" cover timing?** Yes. A result never waits for a channel on probation, so that channel may submit just after the result is out. The voter can't tell whether it worked out its values or copied them.
+- **Is a channel that's wrong every other cycle in "lasting disagreement"?** No. Each good cycle takes its strike off again, so it's outvoted each time but never excluded, unless `strikes_to_exclude` is 1.
 - **May cycle numbers skip?** No. They count up from 1, or one faulty controller could jump ahead and make the other two late for good.
 
 ## Rules that must always hold
@@ -28,6 +29,7 @@ SPEC.md is a brief, so these were decided here. Each is the owner's to overrule.
 - `pair_tolerance` may equal `tolerance`, but can't be more. A difference of exactly the tolerance counts as agreement.
 - A pressure with a fourth decimal place is refused, and never rounded.
 - No cycle times out during a shutdown. After a restart, the open cycle keeps its submissions and gets a whole timeout again.
+- A SUBMIT that got `ERR down`, and wasn't saved, counts as missing unless it's sent again in time. So a fault in the voter's own disk can cost a channel a strike, or its probation.
 - A channel may have several connections. One that has signed in is never closed for being idle.
 - Results are never removed, so the data folder grows with the run.
 - The voter exits with 2 for a bad option, config or TOKENS, or for data that belongs to another config.

@@ -65,17 +65,36 @@ Two channels *agree* if all of their valves match and all of their pressures are
 [NOTES.md](NOTES.md) has the finer points, and the questions that the spec left open.
 
 ## What's proved
-These are about the voter's decisions, for any plant and any order of requests and timeouts.
+**The voter's decisions,** for any plant and any order of requests and timeouts, until the cycle numbers run out (see below).
 - A result is the vote on that cycle's values from the channels that were healthy, and no others. It's published exactly when the last of them submits, or at a timeout once one of them has.
 - The vote follows the table above. It's the safe state whenever no two healthy channels agree.
 - A voted pressure lies between those of any two channels that were counted, and a voted valve is never against two of them.
+- The word that a result gives each channel is true of what it did in that cycle. A voted result has at least two that `agreed`, and a safe one has none that `agreed` or was `outvoted`.
+- A channel gets a strike exactly when it's outvoted or is the only one missing. It loses just one when it agrees with a voted result, keeps them all otherwise, and is excluded exactly when they reach the limit. So it can't stay healthy once it has been outvoted `strikes_to_exclude` times more than it has agreed.
+- Two healthy channels that agree with each other by the cycle's rules are never outvoted, and one channel is always left healthy.
 - An excluded channel's submission changes nothing. One on probation can change only its own standing and its own waiting values.
-- A channel returns only by adopting exactly the latest result, and then agreeing in each cycle of its probation.
-- A channel gets a strike exactly when it's outvoted or is the only one missing, and is excluded exactly when its strikes reach the limit. Two channels that agree with each other are never outvoted, and one channel is always left healthy.
-- No change to the store edits or removes a published result. That assumes that the store library works, and it's also checked on every write.
+- A probation starts only by adopting exactly the latest result. Each clean cycle advances it by one, and the channel is back, with no strikes, after exactly `probation_cycles` of them. It's excluded again exactly when it disagrees with a healthy channel, skips a cycle, or hasn't submitted by the cycle's timeout or the next result. A clean cycle's values are within `pair_tolerance` of the result, if that was voted.
+- The voter refuses a SUBMIT or an ADOPT only for the reasons above, and then changes nothing.
+
+**What's saved,** for every change to the store. These are also checked on every write.
+- Each cycle's result is saved under its own number, as the voter published it, in the change that publishes it. No other result is saved, and none is edited or removed.
+- The voter is never started over or given another plant, and passes over no cycle.
+
+**Requests and replies.**
+- A request that's accepted is read as it was written: its command, its cycle, and for each point the value after that point's name.
+- In a reply, each channel's letter is followed by its own word and its own standing, and each point's name by its own value.
+- A SUBMIT or an ADOPT reaches the voter unaltered, and only for the channel that the client's token names. An observer changes nothing, and no request can force a timeout.
+- Until it has signed in, a client gets no reply to its request but `ERR denied`.
+
+### Where the proofs stop
+- **At the last cycle number, 2^63-1.** A step that would have to count past it panics. That's proved to be the only way that the voter's decisions can panic. The code around them isn't proved not to.
+- **At the libraries.** The proofs assume that the store keeps what it's given, and that the check of a token names its true owner. They use the library's reading and writing of a decimal, and don't prove it.
+- **At time.** They say which cycle's clock is running, and what its timeout does, but not when that comes.
 
 ## What's only tested
-- That a clean probation does get a channel back, that a missed cycle ends one, and that a good cycle takes a strike off. So is the word that RESULT gives each channel. Long random runs compare these, and the rest of the rules, with a plain model.
-- Reading requests and the config, writing replies, and signing in, which decides whose channel a request is for.
-- When the timeout fires, and what happens when clients race.
-- That results and standings survive crashes, power failures and a bad disk. That's simulated, apart from one real kill with the largest plant.
+Random runs compare the voter with a plain model, on plants with different points, tolerances and limits, from the text of the config and the requests to the text of the replies. Shorter ones do so with the whole server, through timeouts and power failures. Those runs, and tests of single cases, are all that cover these:
+- Reading the config, that a well-formed request is accepted, which word an error has, and how a standing or the kind of vote is spelled.
+- That the server applies each request to the saved voter, and replies with the result that was asked for.
+- That no token is sent, logged or saved, and that no reply depends on another client's token.
+- When the timeout fires, and what happens when clients race with it or with each other.
+- That results and standings survive crashes, power failures and a bad disk. That's simulated, apart from a real kill with each of two plants of 1,000 points.
