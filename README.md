@@ -78,13 +78,13 @@ Two channels *agree* if all of their valves match and all of their pressures are
 
 **What's saved,** for every change to the store. These are also checked on every write.
 - Each cycle's result is saved under its own number, as the voter published it, in the change that publishes it. No other result is saved, and none is edited or removed.
-- The voter is never started over or given another plant, and passes over no cycle.
+- The saved voter is never removed or given another plant, and never goes back a cycle or passes over one.
 
 **Requests and replies.**
 - A request that's accepted is read as it was written: its command, its cycle, and for each point the value after that point's name.
 - In a reply, each channel's letter is followed by its own word and its own standing, and each point's name by its own value.
 - A SUBMIT or an ADOPT reaches the voter unaltered, and only for the channel that the client's token names. An observer changes nothing, and no request can force a timeout.
-- Until it has signed in, a client gets no reply to its request but `ERR denied`.
+- Until a client has signed in, its request gets no reply but `ERR denied`. `ERR long` and `ERR full` are sent from outside that proof.
 
 ### Where the proofs stop
 - **At the last cycle number, 2^63-1.** A step that would have to count past it panics. That's proved to be the only way that the voter's decisions can panic. The code around them isn't proved not to.
