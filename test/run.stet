@@ -1,5 +1,6 @@
 // Runs the built voter on real sockets with the largest plants that it takes: three controllers go
-// through a drift, an exclusion and a probation, and the results have to outlast a kill.
+// through a drift, an exclusion and a probation, and the results have to outlast a kill. It also
+// runs out of connections, which a simulated voter never does.
 //
 // This starts in an empty folder, with the program's path in PROGRAM and a free port in PORT.
 import exec
@@ -11,6 +12,7 @@ import server/listener
 
 const point_count = 1_000
 const last_cycle = 60
+const max_open_files = 1_024  // This is a common limit for a process.
 const tokens = "A:the-secret-token-of-A,B:the-secret-token-of-B,C:the-secret-token-of-C"
 
 // The pressures come first, and the rest of the points are valves. No two pressures have the same
@@ -97,6 +99,7 @@ fn start_voter(port: net.Port, data: Str) -> exec.Child {
   options = exec.Start {
     output: :pipe,
     error: :inherit,
+    limits: [exec.ResourceLimit { resource: :files, soft: max_open_files, hard: max_open_files }],
     settings: [exec.EnvVar { name: "TOKENS", value: tokens }],
   }
 
@@ -122,10 +125,14 @@ fn Client.ask(edit self, request: Str) -> List<Text> {
   lines
 }
 
-fn sign_in(port: net.Port, channel: Str) -> Client {
+fn connect(port: net.Port) -> Client {
   socket = net.connect("127.0.0.1", port)
   connection = listener.wrap_outgoing(socket.id(), 60s)
-  var client = Client { socket, connection }
+  Client { socket, connection }
+}
+
+fn sign_in(port: net.Port, channel: Str) -> Client {
+  var client = connect(port)
   _ = client.ask("HELLO the-secret-token-of-{channel}")
   client
 }
@@ -177,8 +184,33 @@ fn run(plant: Plant, port: net.Port) {
   if exec.stop(second_run, :term, 10s) is not :exited(0) { panic("the voter didn't stop cleanly") }
 }
 
+// Signs in again and again until the voter is full, and returns the connections, still open.
+fn take_connections(port: net.Port, name: Str) -> List<Client> {
+  var taken = List<Client>()
+  loop {
+    var client = connect(port)
+    client.connection.send("HELLO the-secret-token-of-{name}\n")
+    if client.connection.read_line(1 << 20) == "ERR full" { return taken }
+    taken.push(client)
+  }
+}
+
+// C is excluded and then leaks connections. B still has to be able to reconnect and vote.
+fn run_with_leak(plant: Plant, port: net.Port) {
+  plant.write_config()
+  voter = start_voter(port, "data-leak")
+  var controllers = ["A", "B", "C"].map(channel => sign_in(port, channel))
+  for cycle in 1..=13 { run_cycle(plant, edit controllers, cycle) }
+
+  _leaked = take_connections(port, "C")
+  controllers[1] = sign_in(port, "B")
+  run_cycle(plant, edit controllers[..2], 14)
+  _ = exec.stop(voter, :kill, 10s)
+}
+
 fn main() {
   port = settings.port("PORT") else panic("PORT isn't set")
   run(Plant { pressure_count: point_count }, port)  // This one has the longest lines.
   run(Plant { pressure_count: 600 }, port)
+  run_with_leak(Plant { pressure_count: 0 }, port)
 }
