@@ -12,8 +12,11 @@ import server/listener
 
 const point_count = 1_000
 const last_cycle = 60
-const max_open_files = 1_024  // This is a common limit for a process.
-const tokens = "A:the-secret-token-of-A,B:the-secret-token-of-B,C:the-secret-token-of-C"
+const usual_file_limit = 1_024
+const channels: List<Text> = ["A", "B", "C"]
+const observers: List<Text> = List.filled_by(20, i => "observer-{i}")
+
+fn token(name: Str) -> Text { "the-secret-token-of-{name}" }
 
 // The pressures come first, and the rest of the points are valves. No two pressures have the same
 // tolerances, safe value or readings, so a mix-up between points changes some reply.
@@ -82,7 +85,7 @@ fn Plant.write_config(self) {
   io.save("plant.json", "\{\"pressures\": [{gauges}], \"valves\": [{valves}], {limits}}")
 }
 
-fn start_voter(port: net.Port, data: Str) -> exec.Child {
+fn start_voter(port: net.Port, data: Str, file_limit: Int = usual_file_limit) -> exec.Child {
   program = Env.get("PROGRAM") else panic("PROGRAM isn't set")
 
   // The timeout is long so that a busy machine can't make a controller late.
@@ -96,11 +99,12 @@ fn start_voter(port: net.Port, data: Str) -> exec.Child {
     "--timeout",
     "60s",
   ]
+  tokens = (channels + observers).map(name => "{name}:{token(name)}").join(",")
   options = exec.Start {
     output: :pipe,
     error: :inherit,
-    limits: [exec.ResourceLimit { resource: :files, soft: max_open_files, hard: max_open_files }],
-    settings: [exec.EnvVar { name: "TOKENS", value: tokens }],
+    limits: [exec.ResourceLimit { resource: :files, soft: file_limit, hard: file_limit }],
+    settings: [exec.any_env("TOKENS", tokens)],
   }
 
   :started(voter) =
@@ -133,7 +137,7 @@ fn connect(port: net.Port) -> Client {
 
 fn sign_in(port: net.Port, channel: Str) -> Client {
   var client = connect(port)
-  _ = client.ask("HELLO the-secret-token-of-{channel}")
+  _ = client.ask("HELLO {token(channel)}")
   client
 }
 
@@ -169,7 +173,7 @@ fn run(plant: Plant, port: net.Port) {
   plant.write_config()
   data = "data-{plant.pressure_count}"
   first_run = start_voter(port, data)
-  var controllers = ["A", "B", "C"].map(channel => sign_in(port, channel))
+  var controllers = channels.map(channel => sign_in(port, channel))
   for cycle in 1..=last_cycle { run_cycle(plant, edit controllers, cycle) }
   _ = exec.stop(first_run, :kill, 10s)
 
@@ -189,7 +193,7 @@ fn take_connections(port: net.Port, name: Str) -> List<Client> {
   var taken = List<Client>()
   loop {
     var client = connect(port)
-    client.connection.send("HELLO the-secret-token-of-{name}\n")
+    client.connection.send("HELLO {token(name)}\n")
     if client.connection.read_line(1 << 20) == "ERR full" { return taken }
     taken.push(client)
   }
@@ -199,7 +203,7 @@ fn take_connections(port: net.Port, name: Str) -> List<Client> {
 fn run_with_leak(plant: Plant, port: net.Port) {
   plant.write_config()
   voter = start_voter(port, "data-leak")
-  var controllers = ["A", "B", "C"].map(channel => sign_in(port, channel))
+  var controllers = channels.map(channel => sign_in(port, channel))
   for cycle in 1..=13 { run_cycle(plant, edit controllers, cycle) }
 
   _leaked = take_connections(port, "C")
@@ -208,9 +212,34 @@ fn run_with_leak(plant: Plant, port: net.Port) {
   _ = exec.stop(voter, :kill, 10s)
 }
 
+// Whatever all of the other clients take between them, a channel can sign in and be counted.
+fn run_with_crowd(plant: Plant, port: net.Port, channel: Str, file_limit: Int) {
+  plant.write_config()
+  voter = start_voter(port, "data-crowd-{channel}-{file_limit}", file_limit)
+  request = "SUBMIT 1 {words(point => plant.value(:voted, 1, point)).join(" ")}"
+  others = channels.filter(name => name != channel) + observers
+  var crowd = others.flat_map(name => take_connections(port, name))
+
+  // The controllers' connections now wait for the result, and the observers' go back to being idle.
+  for edit client in crowd {
+    client.connection.send("{request}\n")
+    client.connection.flush()
+  }
+
+  var latecomer = sign_in(port, channel)
+  if latecomer.ask(request)[0] != plant.expected_result(1) { panic("{channel} wasn't counted") }
+  _ = exec.stop(voter, :kill, 10s)
+}
+
 fn main() {
   port = settings.port("PORT") else panic("PORT isn't set")
   run(Plant { pressure_count: point_count }, port)  // This one has the longest lines.
   run(Plant { pressure_count: 600 }, port)
+  for file_limit in [usual_file_limit, 256] {
+    for channel in channels {
+      run_with_crowd(Plant { pressure_count: 0 }, port, channel, file_limit)
+    }
+  }
+
   run_with_leak(Plant { pressure_count: 0 }, port)
 }
