@@ -16,6 +16,7 @@ SPEC.md is a brief, so these were decided here. Each is the owner's to overrule.
 4. Without two healthy channels in agreement, the answer is the configured safe state.
 5. One channel can't pull a voted pressure outside what the other two said, or move a valve against them.
 6. A channel that keeps disagreeing or stays silent is excluded, and one that agrees never is.
+7. No other client can use up the connections that a channel needs.
 
 ## Other rules that a user would notice
 - A cycle's timeout starts with its first healthy submission. If no healthy channel submits, nothing is published.
@@ -30,6 +31,7 @@ SPEC.md is a brief, so these were decided here. Each is the owner's to overrule.
 - A pressure with a fourth decimal place is refused, and never rounded.
 - No cycle times out during a shutdown. After a restart, the open cycle keeps its submissions and gets a whole timeout again.
 - A SUBMIT that got `ERR down`, and wasn't saved, counts as missing unless it's sent again in time. So a fault in the voter's own disk can cost a channel a strike, or its probation.
-- A channel may have several connections. One that has signed in is never closed for being idle.
+- A channel may have 32 connections at once, and the observers 32 between them. That drops to a fifth of what the process has room for, if that's less. A HELLO beyond it gets `ERR full`, and those that are open carry on.
+- A connection that has signed in is never closed for being idle. One whose SUBMIT is waiting counts until that has its reply, even if the client has gone.
 - Results are never removed, so the data folder grows with the run.
 - The voter exits with 2 for a bad option, config or TOKENS, or for data that belongs to another config.

@@ -47,7 +47,7 @@ An error is one line, `ERR word`. **A controller that gets no result should go t
 | `stale`, `mismatch`, `healthy` | ADOPT isn't for the latest cycle, has other values, or isn't needed |
 | `observer` | This token may only read |
 | `down` | The disk failed, so the request may or may not have taken effect |
-| `denied`, `unknown`, `long`, `full` | A bad sign-in, no such command, too long a line or too many clients. The connection is closed |
+| `denied`, `unknown`, `long`, `full` | A bad sign-in, no such command, too long a line or too many connections (a channel may have 32). The connection is closed |
 
 ## The rules
 Two channels *agree* if all of their valves match and all of their pressures are within tolerance. A cycle is published as soon as every healthy channel has submitted, or else at the timeout.
@@ -96,5 +96,6 @@ Random runs compare the voter with a plain model, on plants with different point
 - Reading the config, that a well-formed request is accepted, which word an error has, and how a standing or the kind of vote is spelled.
 - That the server applies each request to the saved voter, and replies with the result that was asked for.
 - That no token is sent, logged or saved, and that no reply depends on another client's token.
+- That other clients can't use up a channel's connections.
 - When the timeout fires, and what happens when clients race with it or with each other.
 - That results and standings survive crashes, power failures and a bad disk. That's simulated, apart from a real kill with each of two plants of 1,000 points.

@@ -313,6 +313,25 @@ test "a client that has signed in may stay silent" {
   })
 }
 
+test "a client may hold 32 connections, and gets one back when it closes" {
+  with_server(() => {
+    name = each("C", "observer")
+    hello = "HELLO {token(name)}"
+
+    // It has one already, so of these that arrive at once, just one is too many.
+    replies = tasks.map_index(32, i => send("extra {i}", hello))
+    expect replies.count(reply => reply.starts_with("RESULT 0 ")) == 31
+    expect replies.count(reply => reply == "ERR full") == 1
+
+    refused = write_bytes("one more", "{hello}\nSTATUS\n", 1s)
+    expect refused.bytes() == "ERR full\n" and refused.is_closed()
+    expect send(name, "STATUS").starts_with("RESULT 0 ")
+
+    scenarios.close(name)
+    expect send("its successor", hello).starts_with("RESULT 0 ")
+  })
+}
+
 test "the voter won't start without a token for each channel" {
   with_server(() => {
     send_sigterm()

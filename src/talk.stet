@@ -4,6 +4,7 @@ import net
 import server/auth_throttle
 import server/config
 import server/listener
+import server/slots
 import server/store
 import ./channel { Ballot, Channel, Cycle }
 import ./plant { Values }
@@ -14,6 +15,9 @@ import ./voter { Voter }
 
 // How much longer than the cycle's timeout a SUBMIT waits, to allow for a slow disk.
 const extra_patience = 5s
+
+// Each connection takes its turn at the processor, so a client with thousands could hold up a vote.
+const max_connections_per_share = 32
 
 pub const options: listener.Options = listener.Options {
   read_timeout: 30s,
@@ -41,6 +45,19 @@ pub fn handle_connection(
     sign_in(edit connection, tokens) else return connection.send(protocol.format_refusal(:denied))
   own_channel = channel.with_label(name)
 
+  share = own_channel?.label else "observers"
+  served = slots.try_run(share_limit(), share, () => serve(edit connection, own_channel, timeout))
+  if served is none { fail listener.EndReason.full }
+}
+
+// No client can crowd out a channel. The listener's room is split five ways: for each channel, for
+// all of the observers together, and for clients that have yet to sign in.
+fn share_limit() -> slots.Limit {
+  fifth = options.effective_max_connections() / 5
+  slots.Limit { name: "connections", max_per_key: fifth.clamp(1, max_connections_per_share) }
+}
+
+fn serve(edit connection: listener.Connection, own_channel: Channel?, timeout: Duration) {
   connection.idle_timeout = forever  // A bench may stand still. TCP keepalive drops a dead client.
   connection.send(status())
   connection.flush()
