@@ -276,6 +276,14 @@ test "a client has to begin with a valid token" {
   })
 }
 
+test "a token may have spaces in it" {
+  with_server(() => {
+    send_sigterm()
+    start(["{tokens_setting(["A", "B"])},C:correct horse battery staple"])
+    expect send("C again", "HELLO correct horse battery staple").starts_with("RESULT 0 ")
+  })
+}
+
 // Signs in as A and as strangers, and puts A's token where it doesn't belong. Returns the replies.
 fn probe_as_a(world: Str) -> List<Text> {
   var replies = List<Text>()
