@@ -39,6 +39,13 @@ test "values read back as they were written" (pressure: Pressure, valve: Positio
   expect parse_values(small_plant(), written.words().list()) == reading(pressure, valve)
 }
 
+// TOKENS refuses white space around a token, but not inside it.
+test "HELLO gives a token back exactly, whatever is inside it" (left: Text, right: Text) {
+  token = "<{left}{each("", " ", "  ", "\t", " HELLO ")}{right}>"
+  line = each("HELLO {token}", " HELLO  {token} ", "HELLO\t{token}")
+  expect parse_hello(line) == token
+}
+
 test "no line causes a panic" (line: List<u8>) {
   _ = parse_hello(line)
   _ = parse(small_plant(), concat([each("", "SUBMIT 1 v=open p="), line])) catch _ { return }
