@@ -269,7 +269,14 @@ test "a channel can't run ahead, and an observer can't submit" {
 
 test "a client has to begin with a valid token" {
   with_server(() => {
-    greeting = each("HELLO the-secret-token-of-D", "HELLO", "STATUS", "")
+    greeting = each(
+      "HELLO the-secret-token-of-D",
+      "HELLO {token("A")} and more",
+      "HELLO{token("A")}",
+      "HELLO",
+      "STATUS",
+      "",
+    )
     reply = write_bytes("stranger", "{greeting}\nSTATUS\n", 1s)
     expect reply.bytes() == "ERR denied\n"
     expect reply.is_closed()

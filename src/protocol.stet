@@ -10,10 +10,11 @@ pub const max_line_size = 64 << 10
 
 pub type Request = status | result(Cycle) | submit(Ballot) | adopt(cycle: Cycle, values: Values)
 
-// Returns the token from a connection's first line.
+// Returns the token from a connection's first line. A token may have spaces inside it.
 pub fn parse_hello(line: [u8]) -> Text? {
-  ["HELLO", token] = (try line.utf8()).words().list()[..] else return none
-  token
+  text = (try line.utf8()).trim()
+  ["HELLO", _, ..] = text.words().list()[..] else return none
+  text.trim_prefix("HELLO").trim_start()
 }
 
 pub fn parse(plant: Plant, line: [u8]) -> Request {
