@@ -93,7 +93,7 @@ Two channels *agree* if all of their valves match and all of their pressures are
 
 ## What's only tested
 Random runs compare the voter with a plain model, on plants with different points, tolerances and limits, from the text of the config and the requests to the text of the replies. Shorter ones do so with the whole server, through timeouts and power failures. Those runs, and tests of single cases, are all that cover these:
-- Reading the config and the token in HELLO, that a well-formed request is accepted, which word an error has, and how a standing or the kind of vote is spelled.
+- Reading the config and the token in HELLO, that a well-formed request is accepted, which word an error has, and how a standing (with its numbers) or the kind of vote is written.
 - That the server applies each request to the saved voter, and replies with the result that was asked for.
 - That no token is sent, logged or saved, and that no reply depends on another client's token.
 - That other clients can't use up a channel's connections.

@@ -126,7 +126,12 @@ fn by_channel(describe: fn(Channel) -> Text) -> Text {
   Channel.all.map(channel => "{channel.label}={describe(channel)}").join(" ")
 }
 
-fn format_values(plant: Plant, values: Values) -> Text { value_words(plant, values).join(" ") }
+fn format_values(plant: Plant, values: Values) -> Text {
+  // The reply's claims are written with this function, so this carries `value_words`'s up to them.
+  claim result == value_words(plant, values).join(" ")
+
+  value_words(plant, values).join(" ")
+}
 
 fn value_words(plant: Plant, values: Values) -> List<Text> {
   require plant.fits(values)
