@@ -50,8 +50,8 @@ pub fn handle_connection(
   if served is none { fail listener.EndReason.full }
 }
 
-// No client can crowd out a channel. The listener's room is split five ways: for each channel, for
-// all of the observers together, and for clients that have yet to sign in.
+// Each channel has a share of the listener's room, and the observers have one between them. The
+// four leave at least a fifth of it for clients that have yet to sign in.
 fn share_limit() -> slots.Limit {
   fifth = options.effective_max_connections() / 5
   slots.Limit { name: "connections", max_per_key: fifth.clamp(1, max_connections_per_share) }
