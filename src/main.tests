@@ -16,7 +16,7 @@ const plant_json = """
   """
 
 const arguments = "--listen 127.0.0.1:8090 --config plant.json"
-const clients = ["A", "B", "C", "observer"]
+const clients = ["A", "B", "C", "observer", "operator"]
 
 fn token(name: Str) -> Text { "the-secret-token-of-{name}" }
 
@@ -267,6 +267,15 @@ test "a channel can't run ahead, and an observer can't submit" {
   })
 }
 
+test "the operator may read, but not submit or adopt" {
+  with_server(() => {
+    expect send("operator", "SUBMIT 1 p=50 v=open") == "ERR forbidden"
+    expect send("operator", "ADOPT 0 p=0 v=closed") == "ERR forbidden"
+    expect send("operator", "SUBMIT 1 p=x v=open") == "ERR syntax"
+    expect send("operator", "RESULT 0") == send("A", "STATUS")
+  })
+}
+
 test "a client has to begin with a valid token" {
   with_server(() => {
     greeting = each(
@@ -330,7 +339,7 @@ test "a client that has signed in may stay silent" {
 
 test "a client may hold 32 connections, and gets one back when it closes" {
   with_server(() => {
-    name = each("C", "observer")
+    name = each("C", "observer", "operator")
     hello = "HELLO {token(name)}"
 
     // It has one already, so of these that arrive at once, just one is too many.
@@ -344,6 +353,14 @@ test "a client may hold 32 connections, and gets one back when it closes" {
 
     scenarios.close(name)
     expect send("its successor", hello).starts_with("RESULT 0 ")
+  })
+}
+
+test "the operator can sign in while the observers hold all the connections that they may" {
+  with_server(() => {
+    replies = tasks.map_index(32, i => send("extra {i}", "HELLO {token("observer")}"))
+    expect replies.has("ERR full")
+    expect send("operator again", "HELLO {token("operator")}").starts_with("RESULT 0 ")
   })
 }
 

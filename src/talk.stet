@@ -10,6 +10,7 @@ import ./channel { Ballot, Channel, Cycle }
 import ./plant { Values }
 import ./protocol
 import ./refusal { Refusal }
+import ./role { Role }
 import ./state { database }
 import ./voter { Voter }
 
@@ -30,9 +31,9 @@ pub fn handle_connection(
   tokens: config.Tokens,
   timeout: Duration,
 ) {
-  // A request is handled only after a sign-in, and for the channel that the token belongs to.
+  // A request is handled only after a sign-in, and in the role that its token has.
   claim before respond(from, _, _) {
-    last sign_in returned some(owner) and from == channel.with_label(owner)
+    last sign_in returned some(owner) and from == role.of_token(owner)
   }
 
   // Until then, the client is sent nothing that depends on the tokens or on the voter.
@@ -43,28 +44,28 @@ pub fn handle_connection(
   connection.mark_idle()  // A shutdown doesn't wait for a connection that is between requests.
   name =
     sign_in(edit connection, tokens) else return connection.send(protocol.format_refusal(:denied))
-  own_channel = channel.with_label(name)
+  client = role.of_token(name)
 
-  share = own_channel?.label else "observers"
-  served = slots.try_run(share_limit(), share, () => serve(edit connection, own_channel, timeout))
+  served =
+    slots.try_run(share_limit(), client.share(), () => serve(edit connection, client, timeout))
   if served is none { fail listener.EndReason.full }
 }
 
-// Each channel has a share of the listener's room, and the observers have one between them. The
-// four leave at least a fifth of it for clients that have yet to sign in.
+// Each channel and the operator has a share of the listener's room, and the observers have one
+// between them. The five leave at least a sixth of it for clients that have yet to sign in.
 fn share_limit() -> slots.Limit {
-  fifth = options.effective_max_connections() / 5
-  slots.Limit { name: "connections", max_per_key: fifth.clamp(1, max_connections_per_share) }
+  sixth = options.effective_max_connections() / 6
+  slots.Limit { name: "connections", max_per_key: sixth.clamp(1, max_connections_per_share) }
 }
 
-fn serve(edit connection: listener.Connection, own_channel: Channel?, timeout: Duration) {
+fn serve(edit connection: listener.Connection, client: Role, timeout: Duration) {
   connection.idle_timeout = forever  // A bench may stand still. TCP keepalive drops a dead client.
   connection.send(status())
   connection.flush()
   loop {
     connection.mark_idle()
     line = connection.read_line(protocol.max_line_size)
-    reply = respond(own_channel, line, timeout) catch e {
+    reply = respond(client, line, timeout) catch e {
       match e {
         // The client may be speaking another protocol, so its later lines mustn't run as commands.
         Refusal(:unknown) => return connection.send(protocol.format_refusal(:unknown))
@@ -102,14 +103,14 @@ fn sign_in(edit connection: listener.Connection, tokens: config.Tokens) -> Text?
   }
 }
 
-fn respond(own_channel: Channel?, line: [u8], timeout: Duration) -> Text {
-  // The voter gets just what was asked, and only in the client's own name. An observer has none.
+fn respond(client: Role, line: [u8], timeout: Duration) -> Text {
+  // The voter gets just what was asked, and only in the client's own name, if it's a channel.
   claim before submit(sender, sent, _) {
-    own_channel == sender and last protocol.parse returned :submit(asked) and asked == sent
+    client == :controller(sender) and last protocol.parse returned :submit(asked) and asked == sent
   }
 
   claim before adopt(sender, adopted_cycle, adopted) {
-    own_channel == sender
+    client == :controller(sender)
       and last protocol.parse returned :adopt(asked_cycle, asked)
       and asked_cycle == adopted_cycle
       and asked == adopted
@@ -122,8 +123,8 @@ fn respond(own_channel: Channel?, line: [u8], timeout: Duration) -> Text {
   match request {
     :status => status()
     :result(cycle) => report(cycle)
-    :submit(ballot) => submit(own_channel else fail Refusal.observer, ballot, timeout)
-    :adopt(cycle, values) => adopt(own_channel else fail Refusal.observer, cycle, values)
+    :submit(ballot) => submit(client.own_channel(), ballot, timeout)
+    :adopt(cycle, values) => adopt(client.own_channel(), cycle, values)
   }
 }
 

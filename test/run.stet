@@ -14,6 +14,7 @@ const point_count = 1_000
 const last_cycle = 60
 const usual_file_limit = 1_024
 const channels: List<Text> = ["A", "B", "C"]
+const operator: Text = "operator"
 const observers: List<Text> = List.filled_by(20, i => "observer-{i}")
 
 fn token(name: Str) -> Text { "the-secret-token-of-{name}" }
@@ -99,7 +100,7 @@ fn start_voter(port: net.Port, data: Str, file_limit: Int = usual_file_limit) ->
     "--timeout",
     "60s",
   ]
-  tokens = (channels + observers).map(name => "{name}:{token(name)}").join(",")
+  tokens = (channels + [operator] + observers).map(name => "{name}:{token(name)}").join(",")
   options = exec.Start {
     output: :pipe,
     error: :inherit,
@@ -217,7 +218,7 @@ fn run_with_crowd(plant: Plant, port: net.Port, channel: Str, file_limit: Int) {
   plant.write_config()
   voter = start_voter(port, "data-crowd-{channel}-{file_limit}", file_limit)
   request = "SUBMIT 1 {words(point => plant.value(:voted, 1, point)).join(" ")}"
-  others = channels.filter(name => name != channel) + observers
+  others = channels.filter(name => name != channel) + [operator] + observers
   var crowd = others.flat_map(name => take_connections(port, name))
 
   // The controllers' connections now wait for the result, and the observers' go back to being idle.
@@ -231,6 +232,15 @@ fn run_with_crowd(plant: Plant, port: net.Port, channel: Str, file_limit: Int) {
   _ = exec.stop(voter, :kill, 10s)
 }
 
+// Nor can the channels and the observers keep the operator out.
+fn run_with_late_operator(plant: Plant, port: net.Port, file_limit: Int) {
+  plant.write_config()
+  voter = start_voter(port, "data-late-operator-{file_limit}", file_limit)
+  _crowd = (channels + observers).flat_map(name => take_connections(port, name))
+  _ = sign_in(port, operator)
+  _ = exec.stop(voter, :kill, 10s)
+}
+
 fn main() {
   port = settings.port("PORT") else panic("PORT isn't set")
   run(Plant { pressure_count: point_count }, port)  // This one has the longest lines.
@@ -239,6 +249,8 @@ fn main() {
     for channel in channels {
       run_with_crowd(Plant { pressure_count: 0 }, port, channel, file_limit)
     }
+
+    run_with_late_operator(Plant { pressure_count: 0 }, port, file_limit)
   }
 
   run_with_leak(Plant { pressure_count: 0 }, port)
