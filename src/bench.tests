@@ -1,6 +1,6 @@
-// Makes up plants, and what three unreliable controllers might send for them.
+// Makes up plants, and what three unreliable controllers and an operator might send for them.
 import random { Rng }
-import ./model { Model, Point, Reading, Setup, Step }
+import ./model { Model, Order, Point, Reading, Setup, Step }
 
 fn gauge(name: Text, tolerance: Int, pair_tolerance: Int, safe: Int) -> Point {
   Point { name, is_valve: false, tolerance, pair_tolerance, safe }
@@ -42,21 +42,30 @@ pub fn random_setup(seed: u64) -> Setup {
     gauge(names[i], tolerance, rng.below(tolerance + 1), rng.below(20_000) - 10_000)
   })
 
-  Setup { points, strike_limit: 1 + rng.below(5), probation_length: 1 + rng.below(5) }
+  Setup {
+    points,
+    strike_limit: 1 + rng.below(5),
+    probation_length: 1 + rng.below(5),
+    latch: rng.below(2) == 0,
+  }
 }
 
 // Most steps are sensible ones, or no probation would ever be completed. One controller at a time
 // has a bad spell, and any may be switched off for a while, or none would ever reach a high limit
 // on strikes.
-pub type Bench { rng: Rng, unwell: Int = 2, running: List<Int> = [0, 1, 2] }
+pub type Bench { rng: Rng, has_operator: Bool, unwell: Int = 2, running: List<Int> = [0, 1, 2] }
 
-pub fn Bench.new(seed: u64) -> Bench { Bench { rng: random.new(seed) } }
+pub fn Bench.new(seed: u64, has_operator: Bool) -> Bench {
+  Bench { rng: random.new(seed), has_operator }
+}
 
 pub fn Bench.next_step(edit self, model: Model) -> Step {
   if @rng.below(50) == 0 { @unwell = @rng.below(4) }  // At 3, they're all well.
   if @rng.below(150) == 0 {
     @running = @rng.sample([0, 1, 2], [1, 2, 3, 3, 3][@rng.below(5)])
   }
+
+  if @has_operator and @rng.below(8) == 0 { return :operate(@next_order(model)) }
 
   member = @running[@rng.below(@running.size)]
   any_cycle = max(model.latest + [-1, 0, 0, 1, 1, 1, 2][@rng.below(7)], 0)
@@ -72,6 +81,12 @@ pub fn Bench.next_step(edit self, model: Model) -> Step {
       :submit(member, cycle, if is_bad { @spoiled(model.setup, reading) } else { reading })
     }
   }
+}
+
+fn Bench.next_order(edit self, model: Model) -> Order {
+  :reset(
+    [model.tripped_at, model.tripped_at, model.latest, @rng.below(model.latest + 2)][@rng.below(4)]
+  )
 }
 
 // The true values differ from point to point and from cycle to cycle, so a mix-up of either shows.

@@ -7,12 +7,17 @@ import ./plant { Plant }
 import ./protocol
 import ./voter { Voter }
 
-// Returns the error, if the request is refused.
-fn send(edit voter: Voter, member: Int, line: Str) -> Text? {
+fn sender(member: Int?) -> Channel {
+  Channel.all[member else panic("the operator has no channel")]
+}
+
+// Returns the error, if the request is refused. With no member, it's the operator's.
+fn send(edit voter: Voter, member: Int?, line: Str) -> Text? {
   {
     match protocol.parse(voter.plant, line) {
-      :submit(ballot) => voter.submit(Channel.all[member], ballot)
-      :adopt(cycle, values) => voter.adopt(Channel.all[member], cycle, values)
+      :submit(ballot) => voter.submit(sender(member), ballot)
+      :adopt(cycle, values) => voter.adopt(sender(member), cycle, values)
+      :operate(:reset(cycle)) => voter.reset(cycle)
       :status | :result(_) => panic("{line} was read as a query")
     }
   } catch refusal {
@@ -23,8 +28,9 @@ fn send(edit voter: Voter, member: Int, line: Str) -> Text? {
 }
 
 // Takes random steps in both, and returns each error or STATUS reply.
-fn compare(setup: Setup, seed: u64, step_count: Int) -> List<Text> {
-  var bench = Bench(seed), model = Model(setup), voter = Voter(json.decode<Plant>(setup.config()))
+fn compare(setup: Setup, seed: u64, has_operator: Bool, step_count: Int) -> List<Text> {
+  var bench = Bench(seed, has_operator), model = Model(setup)
+  var voter = Voter(json.decode<Plant>(setup.config()))
   var replies = List<Text>()
   for _ in 0..step_count {
     step = bench.next_step(model)
@@ -33,6 +39,7 @@ fn compare(setup: Setup, seed: u64, step_count: Int) -> List<Text> {
         send(edit voter, member, bench.line(setup, "SUBMIT", cycle, reading))
       :adopt(member, cycle, reading) =>
         send(edit voter, member, bench.line(setup, "ADOPT", cycle, reading))
+      :operate(order) => send(edit voter, none, order.line())
       :time_out(cycle) => {
         voter.time_out(cycle)
         none
@@ -49,12 +56,12 @@ fn compare(setup: Setup, seed: u64, step_count: Int) -> List<Text> {
 }
 
 test "the voter agrees with the model on any plant" (plant_seed: u64, seed: u64) {
-  _ = compare(random_setup(plant_seed), seed, 300)
+  _ = compare(random_setup(plant_seed), seed, has_operator: each(false, true), 300)
 }
 
 test "a long run agrees with the model, and reaches the rare states" {
   setup = each(small_setup(), mixed_setup())
-  replies = compare(setup, 1, 20_000)
+  replies = compare(setup, 1, has_operator: false, 20_000)
   rare_words: List<Text> = [
     "triple",
     "pair",
@@ -73,5 +80,18 @@ test "a long run agrees with the model, and reaches the rare states" {
 
   expect any i in 1..replies.size {
     replies[i - 1].contains("C=probation") and replies[i].contains("C=healthy")
+  }
+}
+
+test "a long run with a latch and an operator agrees with the model, and reaches the rare states" {
+  setup = Setup { ..each(small_setup(), mixed_setup()), latch: true }
+  replies = compare(setup, 1, has_operator: true, 20_000)
+  rare_words: List<Text> = ["triple", "pair", "held", "tripped=", "ERR unsafe"]
+  expect rare_words.filter(words => not replies.any(reply => reply.contains(words))) == []
+
+  expect any i in 1..replies.size {
+    replies[i - 1].contains("tripped=")
+      and replies[i].contains("held")
+      and not replies[i].contains("tripped=")
   }
 }

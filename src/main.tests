@@ -25,11 +25,11 @@ fn tokens_setting(names: [Str]) -> Text {
 }
 
 // Runs a scenario in which each of `clients` has signed in on a connection with its own name.
-fn with_server(scenario: fn()) {
+fn with_server(config: Str = plant_json, scenario: fn()) {
   scenarios.run(
     main,
     settings: arguments.words().list() + [tokens_setting(clients)[..]],
-    files: [("plant.json", plant_json)],
+    files: [("plant.json", config)],
     () => {
       sign_in_all()
       scenario()
@@ -532,6 +532,10 @@ fn Trial.take_step(edit self) {
       reply = exchange(connection, @bench.line(@model.setup, "ADOPT", cycle, reading) + "\n")
       expect reply == (@model.apply(step) else @model.reply(@model.latest))
     }
+    :operate(order) => {
+      reply = exchange(@connect("operator"), order.line() + "\n")
+      expect reply == (@model.apply(step) else @model.reply(@model.latest))
+    }
     :time_out(_) => {
       scenarios.wait(trial_timeout + 1s)
       for cycle in [@model.latest, @model.latest + 1] { _ = @model.apply(:time_out(cycle)) }
@@ -549,8 +553,9 @@ fn Trial.take_step(edit self) {
 
 // Takes random steps in both, and cuts the power after each round of them. Returns how the voter
 // stood after each step.
-fn compare_server(setup: Setup, seed: u64, round_count: Int) -> List<Text> {
-  var trial = Trial { model: Model(setup), bench: Bench(seed) }, statuses = List<Text>()
+fn compare_server(setup: Setup, seed: u64, has_operator: Bool, round_count: Int) -> List<Text> {
+  var trial = Trial { model: Model(setup), bench: Bench(seed, has_operator) }
+  var statuses = List<Text>()
   for _ in 0..round_count {
     for _ in 0..30 {
       trial.take_step()
@@ -583,15 +588,105 @@ fn with_plant(setup: Setup, scenario: fn()) {
 
 test "the server agrees with the model on any plant" (plant_seed: u64, seed: u64) {
   setup = random_setup(plant_seed)
-  with_plant(setup, () => { _ = compare_server(setup, seed, 2) })
+  has_operator = each(false, true)
+  with_plant(setup, () => { _ = compare_server(setup, seed, has_operator, 2) })
 }
 
 test "the server agrees with the model through exclusions, probations and power failures" {
   set_time_limit(120s)
   with_plant(mixed_setup(), () => {
-    statuses = compare_server(mixed_setup(), 1, 20)
+    statuses = compare_server(mixed_setup(), 1, has_operator: false, 20)
     for words in ["suspect:3/4", "excluded", "probation:2/3", "pair", "safe"] {
       expect statuses.any(status => status.contains(words))
     }
+  })
+}
+
+// ## The operator, on the example plant
+
+const example_plant: Str = embed "../plant.json"
+const latching_plant = example_plant.replace(`"valves"`, `"latch": true, "valves"`)
+const safe = "separator=0 inlet=closed blowdown=open"
+
+fn flowing(separator: Str) -> Text { "separator={separator} inlet=open blowdown=closed" }
+
+// Has A, B and C submit these pressures at the same time, and returns the lines of STATUS
+// afterward. A channel whose pressure is "-" stays silent.
+fn run_cycle(cycle: Int, pressures: Str) -> List<Text> {
+  given = pressures.words().list()
+  senders = [0, 1, 2].filter(i => given[i] != "-")
+  replies = tasks.map(senders, i => send(clients[i], "SUBMIT {cycle} {flowing(given[i])}"))
+  status = operate("STATUS")
+  expect replies.all(reply => first_line(reply) == status[0])
+  status
+}
+
+fn operate(request: Str) -> List<Text> { send("operator", request).lines().map(line => "{line}") }
+
+fn restart_after(stop: fn()) {
+  stop()
+  start([])
+  for name in clients { scenarios.close(name) }
+  sign_in_all()
+}
+
+test "a safe result trips a latching voter until that very trip is reset" {
+  with_server(latching_plant, () => {
+    agreed = "A=agreed B=agreed C=agreed"
+    expect operate("RESET 0") == ["ERR stale"]
+    expect run_cycle(1, "50 50.2 50.1")[0] == "RESULT 1 triple {agreed} {flowing("50.1")}"
+    expect run_cycle(2, "50 55 60") == [
+      "RESULT 2 safe A=unconfirmed B=unconfirmed C=unconfirmed {safe}",
+      "STANDING A=healthy B=healthy C=healthy tripped=2",
+      "STATE 2 {safe}",
+    ]
+    expect operate("RESET 2") == ["ERR unsafe"]
+
+    held = run_cycle(3, "50 50.2 58")
+    expect held == [
+      "RESULT 3 held A=agreed B=agreed C=outvoted {safe}",
+      "STANDING A=healthy B=healthy C=suspect:1/3 tripped=2",
+      "STATE 3 {safe}",
+    ]
+    restart_after(() => scenarios.kill())
+    expect operate("STATUS") == held
+    expect operate("RESET 3") == ["ERR stale"]
+    expect send("A", "RESET 2") == "ERR forbidden"
+    expect operate("RESET 2") == [held[0], "STANDING A=healthy B=healthy C=suspect:1/3", held[2]]
+    expect run_cycle(4, "50 50 50")[0] == "RESULT 4 triple {agreed} {flowing("50")}"
+    expect operate("RESULT 3")[0] == held[0]
+
+    // A repeat of that RESET doesn't clear the next trip.
+    for cycle in 5..=6 {
+      expect run_cycle(cycle, "50 55 60")[0].starts_with("RESULT {cycle} safe ")
+    }
+
+    expect run_cycle(7, "50 50 50")[..2]
+      == ["RESULT 7 held {agreed} {safe}", "STANDING A=healthy B=healthy C=healthy tripped=5"]
+    expect operate("RESET 2") == ["ERR stale"]
+    expect run_cycle(8, "50 50 50")[0] == "RESULT 8 held {agreed} {safe}"
+  })
+}
+
+test "a RESET that races a safe result leaves the voter tripped" {
+  with_server(latching_plant, () => {
+    _ = run_cycle(1, "50 55 60")
+    _ = run_cycle(2, "50 50 50")
+    post("A", "SUBMIT 3 {flowing("50")}")
+    post("B", "SUBMIT 3 {flowing("55")}")
+    requests: List<(Str, Text)> = [("operator", "RESET 1"), ("C", "SUBMIT 3 {flowing("60")}")]
+    replies = simulate(only: [], () => tasks.map(requests, ((name, line)) => send(name, line)))
+    expect operate("STATUS")[1]
+      .ends_with(if replies[0] == "ERR unsafe" { "tripped=1" } else { "tripped=3" })
+  })
+}
+
+test "a trip can't be ended by taking the latch out of the config" {
+  with_server(latching_plant, () => {
+    _ = run_cycle(1, "50 55 60")
+    send_sigterm()
+    write_file("plant.json", example_plant)
+    ended = run_command(arguments)
+    expect ended.exit_code == 2 and ended.stderr.contains("another config")
   })
 }

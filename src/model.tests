@@ -5,7 +5,12 @@
 pub data Point { name: Text, is_valve: Bool, tolerance: Int, pair_tolerance: Int, safe: Int }
 
 // The pressures come before the valves.
-pub data Setup { points: List<Point>, strike_limit: Int, probation_length: Int }
+pub data Setup {
+  points: List<Point>,
+  strike_limit: Int,
+  probation_length: Int,
+  latch: Bool = false,
+}
 
 // A value for each point.
 pub type Reading = List<Int>
@@ -14,6 +19,15 @@ pub type Step =
   | submit(member: Int, cycle: Int, reading: Reading)
   | adopt(member: Int, cycle: Int, reading: Reading)
   | time_out(cycle: Int)
+  | operate(Order)
+
+pub type Order = | reset(cycle: Int)
+
+pub fn Order.line(self) -> Text {
+  match self {
+    :reset(cycle) => "RESET {cycle}"
+  }
+}
 
 pub const labels: List<Text> = ["A", "B", "C"]
 
@@ -36,6 +50,7 @@ pub fn Setup.config(self) -> Text {
   pressures = @points.filter(point => not point.is_valve).map(point => point.config())
   valves = @points.filter(point => point.is_valve).map(point => point.config())
   "\{\"pressures\": [{pressures.join(", ")}], \"valves\": [{valves.join(", ")}], "
+    + (if @latch { `"latch": true, ` } else { "" })
     + "\"strikes_to_exclude\": {@strike_limit}, \"probation_cycles\": {@probation_length}}"
 }
 
@@ -69,6 +84,7 @@ pub type Model {
   results: List<Text> = [],
   pub readonly state: Reading,
   voted_from: List<Reading> = [],
+  pub readonly tripped_at: Int = 0,  // This is 0 while there's no trip.
 }
 
 pub fn Model.new(setup: Setup) -> Model {
@@ -86,6 +102,7 @@ pub fn Model.apply(edit self, step: Step) -> Text? {
       @time_out(cycle)
       none
     }
+    :operate(:reset(cycle)) => @reset(cycle)
   }
 }
 
@@ -134,6 +151,13 @@ fn Model.adopt(edit self, index: Int, cycle: Int, adopted: Reading) -> Text? {
   if cycle != @latest { return "ERR stale\n" }
   if adopted != @state { return "ERR mismatch\n" }
   @members[index] = Member { status: :probation, adopted: @latest }
+  none
+}
+
+fn Model.reset(edit self, cycle: Int) -> Text? {
+  if @tripped_at == 0 or cycle != @tripped_at { return "ERR stale\n" }
+  if not @results[@latest].starts_with("held") { return "ERR unsafe\n" }
+  @tripped_at = 0
   none
 }
 
@@ -191,6 +215,12 @@ fn Model.publish(edit self) {
     }
   }
 
+  if @setup.latch and not is_voted and @tripped_at == 0 { @tripped_at = @latest }
+  if @tripped_at > 0 {
+    line = line.replace("triple", "held").replace("pair", "held")
+    @state = @setup.points.map(point => point.safe)
+  }
+
   @results.push("{line} {@state_text()}")
 }
 
@@ -205,7 +235,8 @@ pub fn Model.reply(self, cycle: Int) -> Text {
     :probation => "probation:{member.clean}/{@setup.probation_length}"
   })
 
+  trip: Text = if @tripped_at > 0 { " tripped={@tripped_at}" } else { "" }
   "RESULT {cycle} {@results[cycle]}\n"
-    + "STANDING A={standings[0]} B={standings[1]} C={standings[2]}\n"
+    + "STANDING A={standings[0]} B={standings[1]} C={standings[2]}{trip}\n"
     + "STATE {@latest} {@state_text()}\n"
 }

@@ -28,6 +28,7 @@ pub data Plant {
   valves: List<Valve>,
   strikes_to_exclude: CycleCount,
   probation_cycles: CycleCount,
+  latch: Bool = false,  // Whether a safe result trips the voter.
 }
 
 pub Plant is Json, store.Row

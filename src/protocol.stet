@@ -3,12 +3,19 @@ import ./channel { Ballot, Channel, Cycle }
 import ./plant { Amount, Plant, Position, Pressure, Values }
 import ./refusal { Refusal }
 import ./standing { Standing }
-import ./vote { Outcome }
 import ./voter { Result, Voter }
 
 pub const max_line_size = 64 << 10
 
-pub type Request = status | result(Cycle) | submit(Ballot) | adopt(cycle: Cycle, values: Values)
+pub type Request =
+  | status
+  | result(Cycle)
+  | submit(Ballot)
+  | adopt(cycle: Cycle, values: Values)
+  | operate(Command)
+
+// Only the operator may send these.
+pub type Command = | reset(Cycle)
 
 // Returns the token from a connection's first line. A token may have spaces inside it.
 pub fn parse_hello(line: [u8]) -> Text? {
@@ -27,6 +34,7 @@ pub fn parse(plant: Plant, line: [u8]) -> Request {
         and are_written(plant, written[2..], ballot.values)
       :adopt(cycle, values) =>
         begins_with(written, "ADOPT", cycle) and are_written(plant, written[2..], values)
+      :operate(:reset(cycle)) => written.size == 2 and begins_with(written, "RESET", cycle)
     }
   }
 
@@ -38,7 +46,8 @@ pub fn parse(plant: Plant, line: [u8]) -> Request {
     ["SUBMIT", cycle, ..] =>
       :submit(Ballot { cycle: parse_cycle(cycle), values: parse_values(plant, words[2..]) })
     ["ADOPT", cycle, ..] => :adopt(parse_cycle(cycle), parse_values(plant, words[2..]))
-    ["HELLO" | "STATUS" | "RESULT" | "SUBMIT" | "ADOPT", ..] => fail Refusal.syntax
+    ["RESET", cycle] => :operate(:reset(parse_cycle(cycle)))
+    ["HELLO" | "STATUS" | "RESULT" | "SUBMIT" | "ADOPT" | "RESET", ..] => fail Refusal.syntax
     else => fail Refusal.unknown
   }
 }
@@ -92,16 +101,17 @@ fn format_result(plant: Plant, published: Result) -> Text {
   // Each channel's letter is followed by its own word.
   spec words = published.verdicts
   claim result
-    == "{published.cycle} {basis(published.outcome)} "
+    == "{published.cycle} {basis(published)} "
       + "A={words[0].name} B={words[1].name} C={words[2].name} "
       + format_values(plant, published.outcome.values)
 
   verdicts = by_channel(channel => published.verdicts[Int(channel)].name)
-  "{published.cycle} {basis(published.outcome)} {verdicts} {format_values(plant, published.outcome.values)}"
+  "{published.cycle} {basis(published)} {verdicts} {format_values(plant, published.outcome.values)}"
 }
 
-fn basis(outcome: Outcome) -> Str {
-  if outcome.rules is some(rules) { rules.name } else { "safe" }
+fn basis(published: Result) -> Str {
+  rules = published.outcome.rules else return "safe"
+  if published.is_held { "held" } else { rules.name }
 }
 
 fn format_standings(voter: Voter) -> Text {
@@ -109,8 +119,14 @@ fn format_standings(voter: Voter) -> Text {
     == "A={format_standing(voter.plant, voter.seats[0].standing)} "
       + "B={format_standing(voter.plant, voter.seats[1].standing)} "
       + "C={format_standing(voter.plant, voter.seats[2].standing)}"
+      + format_trip(voter.trip)
 
   by_channel(channel => format_standing(voter.plant, voter.seat(channel).standing))
+    + format_trip(voter.trip)
+}
+
+fn format_trip(trip: Cycle?) -> Text {
+  if trip is some(cycle) { " tripped={cycle}" } else { "" }
 }
 
 fn format_standing(plant: Plant, standing: Standing) -> Text {

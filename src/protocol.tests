@@ -29,6 +29,9 @@ test "a malformed request is told why" {
     "SUBMIT 9223372036854775808 p=1 v=open",
     "RESULT",
     "STATUS 1",
+    "RESET",
+    "RESET -1",
+    "RESET 1 1",
   ] {
     expect refusal_for(line) == :syntax
   }

@@ -8,7 +8,7 @@ import server/slots
 import server/store
 import ./channel { Ballot, Channel, Cycle }
 import ./plant { Values }
-import ./protocol
+import ./protocol { Command }
 import ./refusal { Refusal }
 import ./role { Role }
 import ./state { database }
@@ -116,7 +116,12 @@ fn respond(client: Role, line: [u8], timeout: Duration) -> Text {
       and asked == adopted
   }
 
-  claim never uses state.change_voter except [submit, adopt]
+  claim before operate(given) {
+    client is :operator and last protocol.parse returned :operate(asked) and asked == given
+  }
+
+  claim never uses state.change_voter except [submit, adopt, operate]
+  claim never uses Voter.reset except [operate]
   claim never uses Voter.time_out
 
   request = protocol.parse(database.state().current().plant, line)
@@ -125,6 +130,7 @@ fn respond(client: Role, line: [u8], timeout: Duration) -> Text {
     :result(cycle) => report(cycle)
     :submit(ballot) => submit(client.own_channel(), ballot, timeout)
     :adopt(cycle, values) => adopt(client.own_channel(), cycle, values)
+    :operate(command) => if client is :operator { operate(command) } else { fail Refusal.forbidden }
   }
 }
 
@@ -149,6 +155,18 @@ fn adopt(from: Channel, cycle: Cycle, values: Values) -> Text {
   claim never uses Voter.submit
 
   state.change_voter(voter => voter.adopt(from, cycle, values))
+  status()
+}
+
+fn operate(command: Command) -> Text {
+  claim before Voter.reset(_, cycle) { command == :reset(cycle) }
+  claim never uses Voter.submit
+  claim never uses Voter.adopt
+
+  state.change_voter(voter => match command {
+    :reset(cycle) => voter.reset(cycle)
+  })
+
   status()
 }
 

@@ -7,13 +7,15 @@ import ./seat { Seat, Tally }
 import ./standing { Standing, Verdict }
 import ./vote { Outcome }
 
-pub data Result { cycle: Cycle, outcome: Outcome, verdicts: [Verdict; 3] }
+// A held result was voted during a trip, so its outcome has the vote's rules but the safe values.
+pub data Result { cycle: Cycle, outcome: Outcome, verdicts: [Verdict; 3], is_held: Bool = false }
 
 pub type Voter {
   pub readonly plant: Plant,
   pub readonly latest: Result,
   counted: List<Ballot> = [],  // The ballots that `latest` was voted from.
   pub readonly seats: [Seat; 3] = [Seat {}, Seat {}, Seat {}],
+  pub readonly trip: Cycle? = none,  // The cycle that tripped the voter, until that's reset.
 }
   // **Cycles.** Waiting ballots are for the open cycle, and a result is the vote on its own
   // cycle's.
@@ -24,7 +26,22 @@ pub type Voter {
   }
   claim @counted.size <= 3 and (@latest.cycle == 0 or @counted.size > 0)
   claim every ballot in @counted { ballot.cycle == @latest.cycle and @plant.fits(ballot.values) }
-  claim @latest.outcome == vote.vote(@plant, @counted.map(ballot => ballot.values))
+  claim if @latest.is_held {
+    @latest.outcome.rules == vote.vote(@plant, @counted.map(ballot => ballot.values)).rules
+  } else {
+    @latest.outcome == vote.vote(@plant, @counted.map(ballot => ballot.values))
+  }
+
+  // **Trips.** Only a latching plant trips. Every vote is then held, until a reset.
+  claim if @trip is some(cycle) {
+    @plant.latch
+      and 0 < cycle <= @latest.cycle
+      and (@latest.is_held or @latest.outcome.rules is none)
+  }
+  claim if @latest.is_held {
+    @latest.outcome.rules is not none and @latest.outcome.values == @plant.safe_state()
+  }
+  claim every method except [reset] { follows_latch(old self, self) }
 
   // **Results.** The latest result only ever gives way to the next cycle's.
   claim every method {
@@ -194,6 +211,19 @@ pub fn Voter.adopt(edit self, channel: Channel, cycle: Cycle, values: Values) fa
   @seats[Int(channel)] = Seat { standing: :probation(0, @open_cycle()) }
 }
 
+// Clears the trip that `cycle` caused, for the results that are published from now on.
+pub fn Voter.reset(edit self, cycle: Cycle) fails Refusal {
+  claim never panics
+  claim succeeds == (old @trip == cycle and old @latest.is_held)
+  claim identical(self, Voter { ..old self, trip: @trip })
+  claim @trip == if succeeds { none } else { old @trip }
+
+  if @trip != cycle { fail Refusal.stale }
+  if not @latest.is_held { fail Refusal.unsafe }
+
+  @trip = none
+}
+
 // The cycle whose clock is running. That starts with its first ballot from a healthy channel, and
 // runs on after the result for a channel on probation, until the next cycle's starts.
 pub fn Voter.awaited_cycle(self) -> Cycle? {
@@ -272,7 +302,11 @@ fn Voter.publish(edit self) {
   prove any i in 0..3 { verdicts[i] is :agreed | :unconfirmed }
   for edit seat in @seats { seat = Seat { standing: seat.standing_after(@plant, tally) } }
 
-  @latest = Result { cycle: tally.cycle, outcome: tally.outcome, verdicts }
+  is_voted = tally.outcome.rules is not none
+  if @plant.latch and not is_voted and @trip is none { @trip = tally.cycle }
+  is_held = is_voted and @trip is not none
+  @latest = Result { cycle: tally.cycle, outcome: tally.outcome, verdicts, is_held }
+  if is_held { @latest.outcome.values = @plant.safe_state() }
   @counted = tally.ballots
 }
 
@@ -303,9 +337,9 @@ fn take_tally(plant: Plant, cycle: Cycle, seats: [Seat; 3]) -> Tally {
 }
 
 // A probation is judged against the healthy ballots, and not the result. Still, no channel can earn
-// its way back with values that are at odds with what the plant was told.
+// its way back with values that are at odds with a vote that the plant was given.
 pub proof fn clean_ballot_agrees_with_result(voter: Voter, values: Values) {
-  require voter.latest.outcome.rules is not none
+  require voter.latest.outcome.rules is not none and not voter.latest.is_held
   require every other in voter.counted {
     vote.in_agreement(voter.plant, :pair, values, other.values)
   }
@@ -327,6 +361,19 @@ spec fn with_ballot(seats: [Seat; 3], channel: Channel, ballot: Ballot) -> [Seat
 
 spec fn contradicts(seat: Seat, ballot: Ballot) -> Bool {
   seat.ballot is some(first) and first.cycle == ballot.cycle and first.values != ballot.values
+}
+
+// **Trips.** A trip stays as it is, and keeps the plant in the safe state. One begins exactly when
+// a latching plant gets a safe result, and no vote is held without one.
+spec fn follows_latch(before: Voter, after: Voter) -> Bool {
+  if before.trip is not none {
+    return after.trip == before.trip
+      and vote.is_safe_state(after.plant, after.latest.outcome.values)
+  }
+
+  if after.latest.cycle == before.latest.cycle { return after.trip is none }
+  trips = after.plant.latch and after.latest.outcome.rules is none
+  not after.latest.is_held and after.trip == if trips { some(after.latest.cycle) } else { none }
 }
 
 // **Verdicts.** The latest result's word for a channel says what that channel did in the cycle.
