@@ -83,10 +83,15 @@ pub fn Bench.next_step(edit self, model: Model) -> Step {
   }
 }
 
+// Channels are restored more often than they're removed, or few cycles would be voted.
 fn Bench.next_order(edit self, model: Model) -> Order {
-  :reset(
-    [model.tripped_at, model.tripped_at, model.latest, @rng.below(model.latest + 2)][@rng.below(4)]
-  )
+  match @rng.below(20) {
+    0 => :remove(@rng.below(3))
+    1..=9 => :restore(@rng.below(3))
+    10..=15 => :reset(model.tripped_at)
+    16..=17 => :reset(model.latest)
+    else => :reset(@rng.below(model.latest + 2))
+  }
 }
 
 // The true values differ from point to point and from cycle to cycle, so a mix-up of either shows.

@@ -18,6 +18,8 @@ fn send(edit voter: Voter, member: Int?, line: Str) -> Text? {
       :submit(ballot) => voter.submit(sender(member), ballot)
       :adopt(cycle, values) => voter.adopt(sender(member), cycle, values)
       :operate(:reset(cycle)) => voter.reset(cycle)
+      :operate(:remove(named)) => voter.remove(named)
+      :operate(:restore(named)) => voter.restore(named)
       :status | :result(_) => panic("{line} was read as a query")
     }
   } catch refusal {
@@ -86,7 +88,7 @@ test "a long run agrees with the model, and reaches the rare states" {
 test "a long run with a latch and an operator agrees with the model, and reaches the rare states" {
   setup = Setup { ..each(small_setup(), mixed_setup()), latch: true }
   replies = compare(setup, 1, has_operator: true, 20_000)
-  rare_words: List<Text> = ["triple", "pair", "held", "tripped=", "ERR unsafe"]
+  rare_words: List<Text> = ["triple", "pair", "held", "tripped=", "ERR unsafe", "C=out", "ERR out"]
   expect rare_words.filter(words => not replies.any(reply => reply.contains(words))) == []
 
   expect any i in 1..replies.size {

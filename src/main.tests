@@ -690,3 +690,91 @@ test "a trip can't be ended by taking the latch out of the config" {
     expect ended.exit_code == 2 and ended.stderr.contains("another config")
   })
 }
+
+const without_c: List<Text> = [
+  "RESULT 1 pair A=agreed B=agreed C=ignored {flowing("50.1")}",
+  "STANDING A=healthy B=healthy C=out",
+  "STATE 1 {flowing("50.1")}",
+]
+
+// Returns the reply to a request that was posted.
+fn receive(connection: Str) -> Text {
+  write_bytes(connection, "", 10s).bytes().utf8_lossy().trim_end()
+}
+
+test "a removed channel isn't counted until it's restored and has passed a whole probation" {
+  with_server(example_plant, () => {
+    post("C", "SUBMIT 1 {flowing("50.4")}")
+    post("A", "SUBMIT 1 {flowing("50")}")
+    expect operate("REMOVE C")[0].starts_with("RESULT 0 ")
+    expect send("B", "SUBMIT 1 {flowing("50.2")}") == without_c.join("\n")
+    for name in ["A", "C"] { expect receive(name) == without_c.join("\n") }
+
+    adoption = "ADOPT 1 {flowing("50.1")}"
+    for line in [adoption, "ADOPT 0 {safe}", "ADOPT 1 {safe}"] {
+      expect send("C", line) == "ERR out"
+    }
+
+    restart_after(() => scenarios.power_loss())
+    expect send("C", adoption) == "ERR out"
+    expect operate("RESTORE C")[1] == "STANDING A=healthy B=healthy C=excluded"
+    expect send("C", adoption).contains("C=probation:0/5")
+
+    for cycle in 2..=6 {
+      expect run_cycle(cycle, "50 50 50")[0]
+        == "RESULT {cycle} pair A=agreed B=agreed C=ignored {flowing("50")}"
+    }
+
+    expect operate("STATUS")[1] == "STANDING A=healthy B=healthy C=healthy"
+    expect run_cycle(7, "50 50 50")[0].starts_with("RESULT 7 triple ")
+  })
+}
+
+test "REMOVE publishes a cycle that it completes, and stops the timeout of one that it empties" {
+  with_server(example_plant, () => {
+    post("A", "SUBMIT 1 {flowing("50")}")
+    post("B", "SUBMIT 1 {flowing("50.2")}")
+    for line in ["REMOVE C", "REMOVE C", "RESTORE A"] { expect operate(line) == without_c }
+    for name in ["A", "B"] { expect receive(name) == without_c.join("\n") }
+
+    post("A", "SUBMIT 2 {flowing("50")}")
+    expect operate("REMOVE A")[0] == without_c[0]
+    expect receive("A") == "ERR pending"
+    since = checkpoint()
+    expect first_line(send("B", "SUBMIT 2 {flowing("50")}"))
+      == "RESULT 2 safe A=ignored B=unconfirmed C=ignored {safe}"
+    expect checkpoint().at - since.at < 200
+  })
+}
+
+test "a timeout runs on after a REMOVE that leaves a healthy submission" {
+  with_server(() => {
+    since = checkpoint()
+    post("A", "SUBMIT 1 p=50 v=open")
+    scenarios.wait(400ms)
+    post("B", "SUBMIT 1 p=50 v=open")
+    _ = operate("REMOVE A")
+    expect receive("A").starts_with("RESULT 1 safe A=ignored B=unconfirmed C=missing ")
+    expect 1000 <= checkpoint().at - since.at < 1200
+  })
+}
+
+test "only the operator may give its commands, and a refusal changes nothing" {
+  with_server(example_plant, () => {
+    before = operate("REMOVE C").join("\n")
+    for name in ["A", "C", "observer"] {
+      for line in ["REMOVE B", "RESTORE C", "RESET 1"] {
+        expect send(name, line) == "ERR forbidden"
+      }
+    }
+
+    expect operate("SUBMIT 1 {flowing("50")}") == ["ERR forbidden"]
+    for name in clients {
+      for line in ["REMOVE D", "REMOVE a", "RESTORE", "RESET x"] {
+        expect send(name, line) == "ERR syntax"
+      }
+
+      expect send(name, "STATUS") == before
+    }
+  })
+}

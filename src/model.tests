@@ -21,11 +21,13 @@ pub type Step =
   | time_out(cycle: Int)
   | operate(Order)
 
-pub type Order = | reset(cycle: Int)
+pub type Order = reset(cycle: Int) | remove(member: Int) | restore(member: Int)
 
 pub fn Order.line(self) -> Text {
   match self {
     :reset(cycle) => "RESET {cycle}"
+    :remove(member) => "REMOVE {labels[member]}"
+    :restore(member) => "RESTORE {labels[member]}"
   }
 }
 
@@ -67,7 +69,7 @@ fn Setup.are_close(self, a: Reading, b: Reading, is_strict: Bool) -> Bool {
   true
 }
 
-type Status = healthy | excluded | probation
+type Status = healthy | excluded | probation | out
 
 type Member {
   status: Status = :healthy,
@@ -103,6 +105,14 @@ pub fn Model.apply(edit self, step: Step) -> Text? {
       none
     }
     :operate(:reset(cycle)) => @reset(cycle)
+    :operate(:remove(member)) => {
+      @remove(member)
+      none
+    }
+    :operate(:restore(member)) => {
+      if @members[member].status is :out { @members[member].status = :excluded }
+      none
+    }
   }
 }
 
@@ -122,7 +132,7 @@ fn Model.votes(self) -> List<Reading> { @healthy().filter_map(it => it.sent.get(
 fn Model.submit(edit self, index: Int, cycle: Int, sent: Reading) -> Text? {
   if cycle > @latest + 1 { return "ERR early\n" }
   edit member = @members[index]
-  if member.status is :excluded { return none }
+  if member.status is :excluded | :out { return none }
   if member.sent.get(cycle) is some(first) {
     return if cycle > @latest and first != sent { "ERR conflict\n" } else { none }
   }
@@ -132,9 +142,24 @@ fn Model.submit(edit self, index: Int, cycle: Int, sent: Reading) -> Text? {
     member.status = :excluded
   }
 
-  if @votes().size == @healthy().size { @publish() }
-  @judge_probations(@latest - 1)
+  @settle()
   none
+}
+
+fn Model.settle(edit self) {
+  if @votes().size == @healthy().size > 0 { @publish() }
+  @judge_probations(@latest - 1)
+}
+
+fn Model.remove(edit self, index: Int) {
+  if @is_healthy(index) and @healthy().size == 1 {
+    for edit member in @members {
+      if member.status is :probation { member.status = :excluded }
+    }
+  }
+
+  @members[index] = Member { status: :out }
+  @settle()
 }
 
 fn Model.time_out(edit self, cycle: Int) {
@@ -148,6 +173,7 @@ fn Model.time_out(edit self, cycle: Int) {
 
 fn Model.adopt(edit self, index: Int, cycle: Int, adopted: Reading) -> Text? {
   if @members[index].status is :healthy { return "ERR healthy\n" }
+  if @members[index].status is :out { return "ERR out\n" }
   if cycle != @latest { return "ERR stale\n" }
   if adopted != @state { return "ERR mismatch\n" }
   @members[index] = Member { status: :probation, adopted: @latest }
@@ -232,6 +258,7 @@ pub fn Model.reply(self, cycle: Int) -> Text {
     :healthy if member.strikes == 0 => "healthy"
     :healthy => "suspect:{member.strikes}/{@setup.strike_limit}"
     :excluded => "excluded"
+    :out => "out"
     :probation => "probation:{member.clean}/{@setup.probation_length}"
   })
 

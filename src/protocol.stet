@@ -15,7 +15,7 @@ pub type Request =
   | operate(Command)
 
 // Only the operator may send these.
-pub type Command = | reset(Cycle)
+pub type Command = reset(Cycle) | remove(Channel) | restore(Channel)
 
 // Returns the token from a connection's first line. A token may have spaces inside it.
 pub fn parse_hello(line: [u8]) -> Text? {
@@ -35,6 +35,8 @@ pub fn parse(plant: Plant, line: [u8]) -> Request {
       :adopt(cycle, values) =>
         begins_with(written, "ADOPT", cycle) and are_written(plant, written[2..], values)
       :operate(:reset(cycle)) => written.size == 2 and begins_with(written, "RESET", cycle)
+      :operate(:remove(named)) => names_channel(written, "REMOVE", named)
+      :operate(:restore(named)) => names_channel(written, "RESTORE", named)
     }
   }
 
@@ -47,12 +49,17 @@ pub fn parse(plant: Plant, line: [u8]) -> Request {
       :submit(Ballot { cycle: parse_cycle(cycle), values: parse_values(plant, words[2..]) })
     ["ADOPT", cycle, ..] => :adopt(parse_cycle(cycle), parse_values(plant, words[2..]))
     ["RESET", cycle] => :operate(:reset(parse_cycle(cycle)))
-    ["HELLO" | "STATUS" | "RESULT" | "SUBMIT" | "ADOPT" | "RESET", ..] => fail Refusal.syntax
+    ["REMOVE", label] => :operate(:remove(parse_channel(label)))
+    ["RESTORE", label] => :operate(:restore(parse_channel(label)))
+    ["HELLO" | "STATUS" | "RESULT" | "SUBMIT" | "ADOPT" | "RESET" | "REMOVE" | "RESTORE", ..] =>
+      fail Refusal.syntax
     else => fail Refusal.unknown
   }
 }
 
 fn parse_cycle(word: Str) -> Cycle { word.parse_digits(10) else fail Refusal.syntax }
+
+fn parse_channel(word: Str) -> Channel { channel.with_label(word) else fail Refusal.syntax }
 
 // Reads one `name=value` for each of the plant's points, in any order.
 fn parse_values(plant: Plant, words: [Str]) -> Values {
@@ -134,6 +141,7 @@ fn format_standing(plant: Plant, standing: Standing) -> Text {
     :healthy(0) => "healthy"
     :healthy(strikes) => "suspect:{strikes}/{plant.strikes_to_exclude}"
     :excluded => "excluded"
+    :out => "out"
     :probation(clean, _) => "probation:{clean}/{plant.probation_cycles}"
   }
 }
@@ -176,6 +184,10 @@ fn value_words(plant: Plant, values: Values) -> List<Text> {
 
 spec fn begins_with(words: [[u8]], command: Str, cycle: Cycle) -> Bool {
   words.size >= 2 and words[0] == command and words[1].parse_digits(10) == cycle
+}
+
+spec fn names_channel(words: [[u8]], command: Str, named: Channel) -> Bool {
+  words.size == 2 and words[0] == command and words[1] == named.label
 }
 
 // Each point has the value that's written after its own name, and nothing else is written.

@@ -32,6 +32,9 @@ test "a malformed request is told why" {
     "RESET",
     "RESET -1",
     "RESET 1 1",
+    "REMOVE",
+    "REMOVE A B",
+    "RESTORE AB",
   ] {
     expect refusal_for(line) == :syntax
   }

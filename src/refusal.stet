@@ -10,6 +10,7 @@ pub type Refusal =
   | conflict  // The channel has already submitted other values for this cycle.
   | pending  // The cycle has no result yet.
   | healthy  // A healthy channel has nothing to adopt.
+  | out  // A channel that's out of service can't adopt.
   | stale  // The state to adopt is another cycle's, or the trip to reset isn't the one in force.
   | mismatch  // The state to adopt has other values.
   | unsafe  // A trip can be reset only while the latest result is held.

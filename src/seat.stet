@@ -41,7 +41,7 @@ pub inline fn Seat.standing_after(self, plant: Plant, tally: Tally) -> Standing 
         standing.after_trial(plant, clean, due, is_clean(plant, ballot, tally.ballots))
       none => if due == tally.cycle { @standing } else { :excluded }  // It may yet come in time.
     }
-    :excluded => :excluded
+    :excluded | :out => @standing
   }
 }
 

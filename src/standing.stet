@@ -3,8 +3,8 @@ import ./channel { Cycle, next_cycle }
 import ./plant { Plant }
 
 // Only a healthy channel votes. One on probation has had `clean` good cycles in a row, and has to
-// submit for the cycle that's `due` next.
-pub type Standing = healthy(strikes: Int) | excluded | probation(clean: Int, due: Cycle)
+// submit for the cycle that's `due` next. One that's out can't adopt until it's restored.
+pub type Standing = healthy(strikes: Int) | excluded | probation(clean: Int, due: Cycle) | out
 
 // What one cycle showed about a channel.
 pub type Verdict =

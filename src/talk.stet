@@ -122,6 +122,8 @@ fn respond(client: Role, line: [u8], timeout: Duration) -> Text {
 
   claim never uses state.change_voter except [submit, adopt, operate]
   claim never uses Voter.reset except [operate]
+  claim never uses Voter.remove except [operate]
+  claim never uses Voter.restore except [operate]
   claim never uses Voter.time_out
 
   request = protocol.parse(database.state().current().plant, line)
@@ -160,11 +162,15 @@ fn adopt(from: Channel, cycle: Cycle, values: Values) -> Text {
 
 fn operate(command: Command) -> Text {
   claim before Voter.reset(_, cycle) { command == :reset(cycle) }
+  claim before Voter.remove(_, named) { command == :remove(named) }
+  claim before Voter.restore(_, named) { command == :restore(named) }
   claim never uses Voter.submit
   claim never uses Voter.adopt
 
   state.change_voter(voter => match command {
     :reset(cycle) => voter.reset(cycle)
+    :remove(named) => voter.remove(named)
+    :restore(named) => voter.restore(named)
   })
 
   status()

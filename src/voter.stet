@@ -56,8 +56,16 @@ pub type Voter {
     @latest.verdicts.count(verdict => verdict is :agreed) >= 2
   }
 
-  // **Standings.** Faults never exclude all three, which would leave nobody to judge a probation.
-  claim @seats.any(seat => seat.standing is :healthy(_))
+  // **Standings.** Faults never exclude all three, and only the operator takes a channel out of
+  // service or puts it back.
+  claim every method except [remove] {
+    if has_healthy(old @seats) { has_healthy(@seats) }
+  }
+  claim every method except [remove, restore] {
+    every i in 0..3 {
+      (@seats[i].standing is :out) == (old @seats[i].standing is :out)
+    }
+  }
   claim every method {
     every i in 0..3 { takes_no_shortcut(old self, self, i) }
   }
@@ -67,7 +75,7 @@ pub type Voter {
     match seat.standing {
       :healthy(strikes) => 0 <= strikes < @plant.strikes_to_exclude
       :probation(clean, _) => 0 <= clean < @plant.probation_cycles
-      :excluded => true
+      :excluded | :out => true
     }
   }
 
@@ -105,8 +113,8 @@ pub fn Voter.submit(edit self, channel: Channel, ballot: Ballot) fails Refusal {
   claim if fails { identical(self, old self) }
   claim fails == (ballot.cycle > open or contradicts(old @seat(channel), ballot))
 
-  // **No influence.** An excluded channel changes nothing at all.
-  claim if old @seat(channel).standing is :excluded { identical(self, old self) }
+  // **No influence.** A channel that's excluded or out changes nothing at all.
+  claim if old @seat(channel).standing is :excluded | :out { identical(self, old self) }
 
   // A cycle is published as soon as its last healthy channel submits, from the healthy ballots.
   spec seats = with_ballot(old @seats, channel, ballot)
@@ -168,13 +176,20 @@ pub fn Voter.submit(edit self, channel: Channel, ballot: Ballot) fails Refusal {
   match @seat(channel).standing {
     :healthy(_) => if ballot.cycle == @open_cycle() {
       @seats[Int(channel)].ballot = ballot
-      if not @seats.any(seat => seat.is_missing()) { @publish() }
+      if @has_all_ballots() { @publish() }
     }
     :probation(clean, due) => if ballot.cycle >= due {
       @seats[Int(channel)] = @seat_on_trial(clean, due, ballot)
     }
-    :excluded => {}
+    :excluded | :out => {}
   }
+}
+
+fn has_healthy(seats: [Seat; 3]) -> Bool { seats.any(seat => seat.standing is :healthy(_)) }
+
+// Whether the open cycle has nobody left to wait for.
+fn Voter.has_all_ballots(self) -> Bool {
+  has_healthy(@seats) and not @seats.any(seat => seat.is_missing())
 }
 
 // A ballot on probation is judged now if its cycle has been published, and otherwise when it is.
@@ -192,7 +207,7 @@ pub fn Voter.adopt(edit self, channel: Channel, cycle: Cycle, values: Values) fa
   claim never panics except [next_cycle]
 
   spec is_exact = cycle == old @latest.cycle and values == old @latest.outcome.values
-  claim succeeds == (is_exact and old @seat(channel).standing is not :healthy(_))
+  claim succeeds == (is_exact and old @seat(channel).standing is not (:healthy(_) | :out))
   claim if succeeds {
     @seat(channel).standing is :probation(0, due)
       and due == cycle + 1
@@ -205,6 +220,7 @@ pub fn Voter.adopt(edit self, channel: Channel, cycle: Cycle, values: Values) fa
     and every i in 0..3 { i == Int(channel) or @seats[i] == old @seats[i] }
 
   if @seat(channel).standing is :healthy(_) { fail Refusal.healthy }
+  if @seat(channel).standing is :out { fail Refusal.out }
   if cycle != @latest.cycle { fail Refusal.stale }
   if values != @latest.outcome.values { fail Refusal.mismatch }
 
@@ -222,6 +238,27 @@ pub fn Voter.reset(edit self, cycle: Cycle) fails Refusal {
   if not @latest.is_held { fail Refusal.unsafe }
 
   @trip = none
+}
+
+// Takes a channel out of service, and withdraws its ballot.
+pub fn Voter.remove(edit self, channel: Channel) {
+  if @seat(channel).standing is :out { return }
+
+  was_healthy = @seat(channel).standing is :healthy(_)
+  @seats[Int(channel)] = Seat { standing: :out }
+
+  // A probation that was judged against the last healthy channel is no better than that channel.
+  if was_healthy and not has_healthy(@seats) {
+    for edit seat in @seats {
+      if seat.standing is :probation(_, _) { seat = Seat { standing: :excluded } }
+    }
+  }
+
+  if @has_all_ballots() { @publish() }
+}
+
+pub fn Voter.restore(edit self, channel: Channel) {
+  if @seat(channel).standing is :out { @seats[Int(channel)] = Seat { standing: :excluded } }
 }
 
 // The cycle whose clock is running. That starts with its first ballot from a healthy channel, and
@@ -402,7 +439,7 @@ spec fn agrees_with(plant: Plant, outcome: Outcome, seat: Seat) -> Bool {
 // that ballot disagrees with a healthy one, or the cycle is skipped or missed.
 spec fn is_earned(voter: Voter, before: Seat, after: Standing, timed_out: Cycle?) -> Bool {
   if before.standing is :healthy(_) { return after is not :probation(_, _) }
-  :probation(clean, due) = before.standing else return after is :excluded
+  :probation(clean, due) = before.standing else return after == before.standing
 
   if before.ballot is some(ballot) and ballot.cycle == due and voter.latest.cycle == due {
     was_clean = voter.counted.size > 0 and every other in voter.counted {
@@ -411,6 +448,7 @@ spec fn is_earned(voter: Voter, before: Seat, after: Standing, timed_out: Cycle?
 
     return match after {
       :excluded => not was_clean
+      :out => false
       :healthy(strikes) => was_clean and clean + 1 == voter.plant.probation_cycles and strikes == 0
       :probation(new_clean, new_due) =>
         was_clean and new_clean == clean + 1 < voter.plant.probation_cycles and new_due == due + 1
@@ -427,13 +465,15 @@ spec fn is_earned(voter: Voter, before: Seat, after: Standing, timed_out: Cycle?
 spec fn takes_no_shortcut(before: Voter, after: Voter, index: Int) -> Bool {
   now = after.seats[index].standing
   match before.seats[index].standing {
-    :healthy(strikes) => after.latest.cycle != before.latest.cycle or now == :healthy(strikes)
-    :excluded => now is :excluded | :probation(0, _)
+    :healthy(strikes) =>
+      after.latest.cycle != before.latest.cycle or now == :healthy(strikes) or now is :out
+    :out => now is :out | :excluded
+    :excluded => now is :out | :excluded | :probation(0, _)
     :probation(clean, due) => match now {
       :healthy(_) => clean + 1 == after.plant.probation_cycles and due == after.latest.cycle
       :probation(new_clean, _) =>
         new_clean <= clean or (new_clean == clean + 1 and due == after.latest.cycle)
-      :excluded => true
+      :excluded | :out => true
     }
   }
 }
@@ -455,7 +495,7 @@ spec fn is_fairly_judged(voter: Voter, before: [Seat; 3], index: Int) -> Bool {
   match voter.seats[index].standing {
     :healthy(now) => now == owed and owed < voter.plant.strikes_to_exclude
     :excluded => owed == voter.plant.strikes_to_exclude
-    :probation(_, _) => false
+    :probation(_, _) | :out => false
   }
 }
 
