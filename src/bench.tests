@@ -83,8 +83,12 @@ pub fn Bench.next_step(edit self, model: Model) -> Step {
   }
 }
 
-// Channels are restored more often than they're removed, or few cycles would be voted.
+// Channels are restored more often than they're removed, or few cycles would be voted. The last
+// healthy one is the likeliest to go, or the others would seldom have to vouch for each other.
 fn Bench.next_order(edit self, model: Model) -> Order {
+  healthy = [0, 1, 2].filter(member => model.is_healthy(member))
+  if healthy.size == 1 and @rng.below(5) == 0 { return :remove(healthy[0]) }
+
   match @rng.below(20) {
     0 => :remove(@rng.below(3))
     1..=9 => :restore(@rng.below(3))

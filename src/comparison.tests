@@ -88,7 +88,16 @@ test "a long run agrees with the model, and reaches the rare states" {
 test "a long run with a latch and an operator agrees with the model, and reaches the rare states" {
   setup = Setup { ..each(small_setup(), mixed_setup()), latch: true }
   replies = compare(setup, 1, has_operator: true, 20_000)
-  rare_words: List<Text> = ["triple", "pair", "held", "tripped=", "ERR unsafe", "C=out", "ERR out"]
+  rare_words: List<Text> = [
+    "triple",
+    "pair",
+    "held",
+    "tripped=",
+    "ERR unsafe",
+    "C=out",
+    "ERR out",
+    "A=ignored B=ignored C=ignored",
+  ]
   expect rare_words.filter(words => not replies.any(reply => reply.contains(words))) == []
 
   expect any i in 1..replies.size {
@@ -96,4 +105,9 @@ test "a long run with a latch and an operator agrees with the model, and reaches
       and replies[i].contains("held")
       and not replies[i].contains("tripped=")
   }
+
+  // Some channel gets back by being vouched for.
+  statuses = replies.filter(reply => reply.starts_with("RESULT"))
+  has_healthy = statuses.map(status => status.contains("healthy") or status.contains("suspect"))
+  expect any i in 1..statuses.size { has_healthy[i] and not has_healthy[i - 1] }
 }

@@ -778,3 +778,44 @@ test "only the operator may give its commands, and a refusal changes nothing" {
     }
   })
 }
+
+const unvoted = "safe A=ignored B=ignored C=ignored {safe}"
+
+// Leaves A as the last healthy channel, removes it, and has B and C adopt cycle 6.
+fn remove_last_healthy() {
+  for cycle in 1..=3 { _ = run_cycle(cycle, "50 50 60") }
+  for cycle in 4..=6 { _ = run_cycle(cycle, "50 - -") }
+  expect send("B", "ADOPT 6 {safe}").contains("A=healthy B=probation:0/5 C=excluded")
+  expect operate("REMOVE A")[1] == "STANDING A=out B=excluded C=excluded"
+  for name in ["B", "C"] {
+    expect send(name, "ADOPT 6 {safe}").contains("{name}=probation:0/5")
+  }
+}
+
+test "with no healthy channel, two that agree vouch for each other" {
+  with_server(example_plant, () => {
+    remove_last_healthy()
+    for cycle in 7..=11 {
+      standing: Text = if cycle < 11 { "probation:{cycle - 6}/5" } else { "healthy" }
+      expect run_cycle(cycle, "- 50 50.2")[..2]
+        == ["RESULT {cycle} {unvoted}", "STANDING A=out B={standing} C={standing}"]
+    }
+
+    expect run_cycle(12, "- 50 50.2")[0]
+      == "RESULT 12 pair A=ignored B=agreed C=agreed {flowing("50.1")}"
+  })
+}
+
+test "with no healthy channel, two that disagree are excluded, and so is one that's alone" {
+  with_server(example_plant, () => {
+    remove_last_healthy()
+    excluded: Text = "STANDING A=out B=excluded C=excluded"
+    expect run_cycle(7, "- 50 50.3")[..2] == ["RESULT 7 {unvoted}", excluded]
+
+    expect send("B", "ADOPT 7 {safe}").contains("B=probation:0/5")
+    scenarios.wait(1m)
+    since = checkpoint()
+    expect send("B", "SUBMIT 8 {flowing("50")}").starts_with("RESULT 8 {unvoted}\n{excluded}\n")
+    expect 1000 <= checkpoint().at - since.at < 1200
+  })
+}

@@ -147,8 +147,36 @@ fn Model.submit(edit self, index: Int, cycle: Int, sent: Reading) -> Text? {
 }
 
 fn Model.settle(edit self) {
-  if @votes().size == @healthy().size > 0 { @publish() }
-  @judge_probations(@latest - 1)
+  if @healthy().is_empty() {
+    if @offers().size == @on_probation().size >= 2 { @vouch() }
+  } else {
+    if @votes().size == @healthy().size { @publish() }
+    @judge_probations(@latest - 1)
+  }
+}
+
+fn Model.on_probation(self) -> List<Int> { [0, 1, 2].filter(i => @members[i].status is :probation) }
+
+// What each member on probation has sent for the open cycle.
+fn Model.offers(self) -> Map<Int, Reading> {
+  Map.of_pairs(@on_probation().filter_map(i => (i, copy try @members[i].sent.get(@latest + 1))))
+}
+
+// Ends a cycle in which nobody is healthy.
+fn Model.vouch(edit self) {
+  offers = @offers()
+  @publish()
+  for index in @on_probation() {
+    others = offers.filter((other, _) => other != index).values()
+    is_clean = offers.get(index) is some(own)
+      and not others.is_empty()
+      and others.all(other => @setup.are_close(own, other, true))
+
+    edit member = @members[index]
+    member.clean += 1
+    if member.clean == @setup.probation_length { member.status = :healthy }
+    if not is_clean { member.status = :excluded }
+  }
 }
 
 fn Model.remove(edit self, index: Int) {
@@ -163,7 +191,9 @@ fn Model.remove(edit self, index: Int) {
 }
 
 fn Model.time_out(edit self, cycle: Int) {
-  if @votes().is_empty() {
+  if @healthy().is_empty() {
+    if cycle == @latest + 1 and not @offers().is_empty() { @vouch() }
+  } else if @votes().is_empty() {
     if cycle == @latest { @judge_probations(cycle) }
   } else if cycle == @latest + 1 {
     @publish()

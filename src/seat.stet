@@ -8,11 +8,22 @@ import ./vote { Outcome }
 pub data Seat { standing: Standing = :healthy(0), ballot: Ballot? = none }
 
 // A cycle's vote: the healthy channels' ballots, how many of theirs were missing, and the outcome.
-pub data Tally { cycle: Cycle, ballots: List<Ballot>, missing_count: Int, outcome: Outcome }
+// If none was healthy, `vouching` has the ballots of the channels on probation.
+pub data Tally {
+  cycle: Cycle,
+  ballots: List<Ballot>,
+  missing_count: Int,
+  outcome: Outcome,
+  vouching: List<Ballot>?,
+}
 
 // The vote sees a seat only through this.
 pub fn Seat.counted_ballot(self) -> Ballot? {
   if @standing is :healthy(_) { @ballot } else { none }
+}
+
+pub fn Seat.trial_ballot(self) -> Ballot? {
+  if @standing is :probation(_, _) { @ballot } else { none }
 }
 
 pub fn Seat.is_missing(self) -> Bool { @standing is :healthy(_) and @ballot is none }
@@ -37,12 +48,19 @@ pub inline fn Seat.standing_after(self, plant: Plant, tally: Tally) -> Standing 
     :healthy(strikes) =>
       standing.after_vote(plant, strikes, @verdict(plant, tally.outcome), tally.missing_count)
     :probation(clean, due) => match @ballot {
-      some(ballot) =>
-        standing.after_trial(plant, clean, due, is_clean(plant, ballot, tally.ballots))
-      none => if due == tally.cycle { @standing } else { :excluded }  // It may yet come in time.
+      some(ballot) => standing.after_trial(plant, clean, due, tally.confirms(plant, ballot))
+      // It may yet come in time.
+      none if due == tally.cycle and tally.vouching is none => @standing
+      none => :excluded
     }
     :excluded | :out => @standing
   }
+}
+
+// The ballot is itself among those that vouch, so it takes two of them.
+fn Tally.confirms(self, plant: Plant, ballot: Ballot) -> Bool {
+  peers = @vouching else return is_clean(plant, ballot, @ballots)
+  peers.size >= 2 and is_clean(plant, ballot, peers)
 }
 
 // A ballot on probation has to agree with every healthy one by the two-channel rules. The outcome

@@ -24,7 +24,7 @@ pub type Voter {
       ballot.cycle - 1 == @latest.cycle and @plant.fits(ballot.values)
     }
   }
-  claim @counted.size <= 3 and (@latest.cycle == 0 or @counted.size > 0)
+  claim @counted.size <= 3
   claim every ballot in @counted { ballot.cycle == @latest.cycle and @plant.fits(ballot.values) }
   claim if @latest.is_held {
     @latest.outcome.rules == vote.vote(@plant, @counted.map(ballot => ballot.values)).rules
@@ -79,11 +79,15 @@ pub type Voter {
     }
   }
 
-  // A probation owes either the open cycle or, if it hasn't submitted, the latest one.
+  // A probation owes either the open cycle or, if it hasn't submitted, the latest one. Only a
+  // healthy channel's ballots can judge it late.
   claim every seat in @seats {
     if seat.standing is :probation(_, due) {
       due > 0 and (due - 1 == @latest.cycle or (due == @latest.cycle and seat.ballot is none))
     }
+  }
+  claim if @seats.any(seat => seat.owes(@latest.cycle)) {
+    has_healthy(@seats) and @counted.size > 0
   }
 
 pub Voter is store.Row
@@ -180,6 +184,7 @@ pub fn Voter.submit(edit self, channel: Channel, ballot: Ballot) fails Refusal {
     }
     :probation(clean, due) => if ballot.cycle >= due {
       @seats[Int(channel)] = @seat_on_trial(clean, due, ballot)
+      if not has_healthy(@seats) and @has_all_ballots() { @publish() }
     }
     :excluded | :out => {}
   }
@@ -187,9 +192,20 @@ pub fn Voter.submit(edit self, channel: Channel, ballot: Ballot) fails Refusal {
 
 fn has_healthy(seats: [Seat; 3]) -> Bool { seats.any(seat => seat.standing is :healthy(_)) }
 
-// Whether the open cycle has nobody left to wait for.
+// A cycle begins with its first healthy ballot or, if no channel is healthy, its first on
+// probation.
+fn Voter.has_begun(self) -> Bool {
+  if has_healthy(@seats) { return @seats.any(seat => seat.counted_ballot() is not none) }
+
+  @seats.any(seat => seat.trial_ballot() is not none)
+}
+
+// Whether the open cycle has nobody left to wait for. A lone probation waits for another to adopt.
 fn Voter.has_all_ballots(self) -> Bool {
-  has_healthy(@seats) and not @seats.any(seat => seat.is_missing())
+  if has_healthy(@seats) { return not @seats.any(seat => seat.is_missing()) }
+
+  on_probation = @seats.count(seat => seat.standing is :probation(_, _))
+  on_probation >= 2 and @seats.count(seat => seat.trial_ballot() is not none) == on_probation
 }
 
 // A ballot on probation is judged now if its cycle has been published, and otherwise when it is.
@@ -261,8 +277,8 @@ pub fn Voter.restore(edit self, channel: Channel) {
   if @seat(channel).standing is :out { @seats[Int(channel)] = Seat { standing: :excluded } }
 }
 
-// The cycle whose clock is running. That starts with its first ballot from a healthy channel, and
-// runs on after the result for a channel on probation, until the next cycle's starts.
+// The cycle whose clock is running. That starts when the cycle begins, and runs on after the result
+// for a channel on probation, until the next cycle's starts.
 pub fn Voter.awaited_cycle(self) -> Cycle? {
   claim never panics except [next_cycle]
 
@@ -273,7 +289,7 @@ pub fn Voter.awaited_cycle(self) -> Cycle? {
     cycle == @latest.cycle + if has_begun { 1 } else { 0 }
   }
 
-  if @seats.any(seat => seat.counted_ballot() is not none) { return @open_cycle() }
+  if @has_begun() { return @open_cycle() }
 
   if @seats.any(seat => seat.owes(@latest.cycle)) { @latest.cycle } else { none }
 }
@@ -323,7 +339,7 @@ pub fn Voter.time_out(edit self, cycle: Cycle) {
 }
 
 fn Voter.publish(edit self) {
-  require @seats.any(seat => seat.counted_ballot() is not none)
+  require @has_begun()
   claim @latest.cycle == old @latest.cycle + 1 and @counted == healthy_ballots(old @seats)
   claim every seat in @seats { seat.ballot is none }
   claim every i in 0..3 { is_truly_reported(self, old @seats[i], i) }
@@ -336,7 +352,10 @@ fn Voter.publish(edit self) {
   for index, seat in @seats { verdicts[index] = seat.verdict(@plant, tally.outcome) }
 
   // Some channel that submitted isn't at fault, which is why one is always left healthy.
-  prove any i in 0..3 { verdicts[i] is :agreed | :unconfirmed }
+  prove if has_healthy(@seats) {
+    any i in 0..3 { verdicts[i] is :agreed | :unconfirmed }
+  }
+
   for edit seat in @seats { seat = Seat { standing: seat.standing_after(@plant, tally) } }
 
   is_voted = tally.outcome.rules is not none
@@ -370,6 +389,7 @@ fn take_tally(plant: Plant, cycle: Cycle, seats: [Seat; 3]) -> Tally {
     ballots,
     missing_count: seats.count(seat => seat.is_missing()),
     outcome: vote.vote(plant, ballots.map(ballot => ballot.values)),
+    vouching: if has_healthy(seats) { none } else { seats.filter_map(seat => seat.trial_ballot()) },
   }
 }
 

@@ -143,3 +143,46 @@ test "with one healthy channel left, another can still earn its way back" {
   voter.run_cycle(50, 51, none)
   expect voter.latest.outcome == Outcome { rules: :pair, values: reading(50.5) }
 }
+
+// No channel is healthy, and these have just begun their probations.
+fn vouching(channels: [Channel]) -> Voter {
+  var voter = Voter(small_plant())
+  for channel in Channel.all { voter.remove(channel) }
+  for channel in Channel.all { voter.restore(channel) }
+  for channel in channels { voter.adopt_latest(channel) }
+  voter
+}
+
+test "a channel is vouched for only if it agrees with every other that submitted" {
+  var voter = vouching(Channel.all)
+  (c, expected): (Pressure?, List<Standing>) = each(
+    (50.5, [:probation(1, 2), :probation(1, 2), :probation(1, 2)]),
+    (51.001, [:excluded, :probation(1, 2), :excluded]),
+    (90, [:excluded, :excluded, :excluded]),
+    (none, [:probation(1, 2), :probation(1, 2), :excluded]),
+  )
+  voter.run_cycle(50, 51, c)
+  expect voter.standings() == expected
+}
+
+test "a lone probation waits for a second, and removing a third that's silent ends the wait" {
+  var voter = vouching([:a])
+  voter.send(:a, 1, 50)
+  for channel in [Channel.b, :c] { voter.adopt_latest(channel) }
+  voter.send(:b, 1, 50)
+  expect voter.latest.cycle == 0
+
+  voter.remove(:c)
+  expect voter.standings() == [:probation(1, 2), :probation(1, 2), :out]
+}
+
+test "once a channel has been vouched for in full, it alone judges the others" {
+  var voter = vouching([:a, :b])
+  voter.run_cycle(50, 50, none)
+  for channel in [Channel.b, :c] { voter.adopt_latest(channel) }
+  voter.run_cycle(50, 50, 50)
+  expect voter.standings() == [:healthy(0), :probation(1, 3), :probation(1, 3)]
+
+  voter.run_cycle(50, 50, 90)
+  expect voter.standings() == [:healthy(0), :healthy(0), :excluded]
+}
