@@ -819,3 +819,33 @@ test "with no healthy channel, two that disagree are excluded, and so is one tha
     expect 1000 <= checkpoint().at - since.at < 1200
   })
 }
+
+// On a slow disk, the stop and the new start are saved together, and the old timeout may already be
+// waiting for its turn.
+test "a timeout that stops and starts again at once is a whole one" {
+  with_server(() => {
+    post("A", "SUBMIT 1 p=50 v=open")
+    scenarios.wait(each(400ms, 700ms, 800ms, 900ms))
+    scenarios.set_disk_fault(:slow(200ms))
+    _ = tasks.map([("operator", "REMOVE A"), ("B", "SUBMIT 1 p=50 v=open")], ((name, line)) => {
+      write_bytes(name, "{line}\n", 1ms)
+    })
+
+    scenarios.set_disk_fault(:ok)
+    scenarios.wait(800ms)
+    expect first_line(send("C", "SUBMIT 1 p=51 v=open"))
+      == "RESULT 1 pair A=ignored B=agreed C=agreed p=50.5 v=open"
+  })
+}
+
+test "a late probation has until the next result, even if a REMOVE stops that cycle's timeout" {
+  with_server(() => {
+    exclude_c()
+    _ = send("C", "ADOPT 2 p=51 v=open")
+    _ = submit_together(3, ["p=50 v=open", "p=50 v=open"])
+    post("A", "SUBMIT 4 p=50 v=open")
+    _ = operate("REMOVE A")
+    scenarios.wait(1m)
+    expect send("C", "SUBMIT 3 p=50 v=open").contains("C=probation:1/2")
+  })
+}

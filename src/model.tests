@@ -87,6 +87,7 @@ pub type Model {
   pub readonly state: Reading,
   voted_from: List<Reading> = [],
   pub readonly tripped_at: Int = 0,  // This is 0 while there's no trip.
+  last_begun: Int = 0,  // The latest cycle that a healthy member has ever submitted for.
 }
 
 pub fn Model.new(setup: Setup) -> Model {
@@ -138,6 +139,7 @@ fn Model.submit(edit self, index: Int, cycle: Int, sent: Reading) -> Text? {
   }
 
   member.sent[cycle] = sent
+  if member.status is :healthy { @last_begun = max(@last_begun, cycle) }
   if member.status is :probation and cycle > member.adopted + member.clean + 1 {
     member.status = :excluded
   }
@@ -194,7 +196,7 @@ fn Model.time_out(edit self, cycle: Int) {
   if @healthy().is_empty() {
     if cycle == @latest + 1 and not @offers().is_empty() { @vouch() }
   } else if @votes().is_empty() {
-    if cycle == @latest { @judge_probations(cycle) }
+    if cycle == @latest == @last_begun { @judge_probations(cycle) }
   } else if cycle == @latest + 1 {
     @publish()
     @judge_probations(cycle)

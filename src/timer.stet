@@ -4,7 +4,9 @@
 // the channels get a whole timeout again, and aren't blamed for the voter's own outage.
 import tasks
 import server/listener
+import ./channel { Cycle }
 import ./state
+import ./voter { Voter }
 
 const retry_delay = 100ms
 
@@ -18,12 +20,20 @@ pub fn run(timeout: Duration) {
 }
 
 fn time_next_cycle(timeout: Duration) {
-  _ = state.wait_until(forever, voter => voter.awaited_cycle() is not none)
-  cycle = state.database.state().current().awaited_cycle() else return
-  is_over = state.wait_until(timeout, voter => voter.awaited_cycle() != cycle)
+  _ = state.wait_until(forever, voter => countdown(voter) is not none)
+  started = countdown(state.database.state().current()) else return
+  is_over = state.wait_until(timeout, voter => countdown(voter) != started)
   if is_over or is_ending() { return }
 
-  state.change_voter(voter => voter.time_out(cycle))
+  // A change that isn't on disk yet may have stopped the clock.
+  state.change_voter(voter => if countdown(voter) == started { voter.time_out(started.cycle) })
+}
+
+// A cycle's clock can stop and start again between two looks, so its number alone won't do.
+data Countdown { cycle: Cycle, earlier_stops: u64 }
+
+fn countdown(voter: Voter) -> Countdown? {
+  Countdown { cycle: try voter.awaited_cycle(), earlier_stops: voter.clock_stops }
 }
 
 // A shutdown turns channels away, so it leaves the open cycle for the next start.

@@ -15,7 +15,9 @@ pub type Voter {
   pub readonly latest: Result,
   counted: List<Ballot> = [],  // The ballots that `latest` was voted from.
   pub readonly seats: [Seat; 3] = [Seat {}, Seat {}, Seat {}],
-  pub readonly trip: Cycle? = none,  // The cycle that tripped the voter, until that's reset.
+  pub readonly trip: Cycle? = none,   // The cycle that tripped the voter, until that's reset.
+  pub readonly clock_stops: u64 = 0,  // The timer only asks if this has changed, so it may wrap.
+  was_stopped: Bool = false,          // Whether the open cycle's clock has ever been stopped.
 }
   // **Cycles.** Waiting ballots are for the open cycle, and a result is the vote on its own
   // cycle's.
@@ -240,7 +242,14 @@ pub fn Voter.adopt(edit self, channel: Channel, cycle: Cycle, values: Values) fa
   if cycle != @latest.cycle { fail Refusal.stale }
   if values != @latest.outcome.values { fail Refusal.mismatch }
 
+  had_begun = @has_begun()
   @seats[Int(channel)] = Seat { standing: :probation(0, @open_cycle()) }
+  if had_begun and not @has_begun() { @stop_clock() }
+}
+
+fn Voter.stop_clock(edit self) {
+  @clock_stops = @clock_stops +% 1
+  @was_stopped = true
 }
 
 // Clears the trip that `cycle` caused, for the results that are published from now on.
@@ -260,6 +269,7 @@ pub fn Voter.reset(edit self, cycle: Cycle) fails Refusal {
 pub fn Voter.remove(edit self, channel: Channel) {
   if @seat(channel).standing is :out { return }
 
+  had_begun = @has_begun()
   was_healthy = @seat(channel).standing is :healthy(_)
   @seats[Int(channel)] = Seat { standing: :out }
 
@@ -270,6 +280,7 @@ pub fn Voter.remove(edit self, channel: Channel) {
     }
   }
 
+  if had_begun and not @has_begun() { @stop_clock() }
   if @has_all_ballots() { @publish() }
 }
 
@@ -291,7 +302,11 @@ pub fn Voter.awaited_cycle(self) -> Cycle? {
 
   if @has_begun() { return @open_cycle() }
 
-  if @seats.any(seat => seat.owes(@latest.cycle)) { @latest.cycle } else { none }
+  if not @was_stopped and @seats.any(seat => seat.owes(@latest.cycle)) {
+    @latest.cycle
+  } else {
+    none
+  }
 }
 
 // Stops waiting for a cycle's missing ballots, unless they've arrived since the time ran out.
@@ -364,6 +379,7 @@ fn Voter.publish(edit self) {
   @latest = Result { cycle: tally.cycle, outcome: tally.outcome, verdicts, is_held }
   if is_held { @latest.outcome.values = @plant.safe_state() }
   @counted = tally.ballots
+  @was_stopped = false
 }
 
 fn take_tally(plant: Plant, cycle: Cycle, seats: [Seat; 3]) -> Tally {
