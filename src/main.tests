@@ -849,3 +849,31 @@ test "a late probation has until the next result, even if a REMOVE stops that cy
     expect send("C", "SUBMIT 3 p=50 v=open").contains("C=probation:1/2")
   })
 }
+
+// The last build without an operator wrote this, for cycles of 50, 50.2, 50.1 and of 50, 55, 60.
+// The space that the store reserves is left out.
+const old_data = embed "../test/old-data/"
+
+test "data from before there was an operator still opens" {
+  scenarios.run(
+    main,
+    autostart: false,
+    settings: arguments.words().list() + [tokens_setting(clients)[..]],
+    files: [("plant.json", example_plant)],
+    () => {
+      for (name, contents) in old_data { write_file("data/{name}", contents) }
+      start([])
+      sign_in_all()
+      expect operate("STATUS") == [
+        "RESULT 2 safe A=unconfirmed B=unconfirmed C=unconfirmed {safe}",
+        "STANDING A=healthy B=healthy C=healthy",
+        "STATE 2 {safe}",
+      ]
+      expect run_cycle(3, "50 50.2 58")[0]
+        == "RESULT 3 triple A=agreed B=agreed C=outvoted {flowing("50.2")}"
+      expect operate("RESET 2") == ["ERR stale"]
+      expect operate("RESULT 1")[0]
+        == "RESULT 1 triple A=agreed B=agreed C=agreed {flowing("50.1")}"
+    },
+  )
+}

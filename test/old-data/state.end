@@ -1,0 +1,2 @@
+
+712873850 5489 17 2 3604
