@@ -602,6 +602,17 @@ test "the server agrees with the model through exclusions, probations and power 
   })
 }
 
+test "the server agrees with the model through trips, removals and power failures" {
+  set_time_limit(120s)
+  setup = Setup { ..mixed_setup(), latch: true }
+  with_plant(setup, () => {
+    statuses = compare_server(setup, 1, has_operator: true, 20)
+    for words in ["tripped=", "held", "pair", "A=out ", "A=ignored B=ignored C=ignored"] {
+      expect statuses.any(status => status.contains(words))
+    }
+  })
+}
+
 // ## The operator, on the example plant
 
 const example_plant: Str = embed "../plant.json"
@@ -847,6 +858,47 @@ test "a late probation has until the next result, even if a REMOVE stops that cy
     _ = operate("REMOVE A")
     scenarios.wait(1m)
     expect send("C", "SUBMIT 3 p=50 v=open").contains("C=probation:1/2")
+  })
+}
+
+test "a REMOVE that races the last submission either withdraws the channel or comes too late" {
+  with_server(() => {
+    post("A", "SUBMIT 1 p=50 v=open")
+    post("C", "SUBMIT 1 p=52 v=open")
+    requests = [("operator", "REMOVE C"), ("B", "SUBMIT 1 p=51 v=open")]
+    replies = simulate(only: [], () => tasks.map(requests, ((name, line)) => send(name, line)))
+    published = first_line(replies[1])
+    expect ["A", "C"].all(name => first_line(receive(name)) == published)
+    if published != "RESULT 1 pair A=agreed B=agreed C=ignored p=50.5 v=open" {
+      expect published == "RESULT 1 triple A=agreed B=agreed C=agreed p=51 v=open"
+      expect first_line(replies[0]) == published
+    }
+  })
+}
+
+test "a repeated REMOVE isn't answered until the first is saved" {
+  with_server(() => {
+    _ = send("operator again", "HELLO {token("operator")}")
+    scenarios.set_disk_fault(:slow(1s))
+    post("operator", "REMOVE C")
+    expect send("operator again", "REMOVE C").contains("C=out")
+  })
+}
+
+test "whatever fails, a command that the operator saw succeed is kept" {
+  with_server(latching_plant, () => {
+    _ = operate("REMOVE C")
+    _ = run_cycle(1, "50 55 -")
+    _ = run_cycle(2, "50 50 -")
+    command = each("RESET 1", "RESTORE C", "REMOVE B")
+    before = operate("STATUS").join("\n")
+    reply = simulate(() => send("operator", command))
+
+    scenarios.power_loss()
+    start([])
+    afterward = send("newcomer", "HELLO {token("observer")}")
+    expect first_line(afterward) == first_line(before)
+    if reply.starts_with("RESULT") { expect afterward == reply and reply != before }
   })
 }
 

@@ -1,6 +1,6 @@
 // Runs the built voter on real sockets with the largest plants that it takes: three controllers go
-// through a drift, an exclusion and a probation, and the results have to outlast a kill. It also
-// runs out of connections, which a simulated voter never does.
+// through a drift, an exclusion and a probation, and the results have to outlast a kill, as do a
+// trip and a removal. It also runs out of connections, which a simulated voter never does.
 //
 // This starts in an empty folder, with the program's path in PROGRAM and a free port in PORT.
 import exec
@@ -21,7 +21,7 @@ fn token(name: Str) -> Text { "the-secret-token-of-{name}" }
 
 // The pressures come first, and the rest of the points are valves. No two pressures have the same
 // tolerances, safe value or readings, so a mix-up between points changes some reply.
-data Plant { pressure_count: Int }
+data Plant { pressure_count: Int, latch: Bool = false }
 
 // Names and pressures are both as long as they can be.
 fn name_of(point: Int) -> Text { "p{point.zero_pad(31)}" }
@@ -83,7 +83,8 @@ fn Plant.write_config(self) {
 
   (gauges, valves) = (points[..@pressure_count].join(","), points[@pressure_count..].join(","))
   limits = `"strikes_to_exclude": 3, "probation_cycles": 5`
-  io.save("plant.json", "\{\"pressures\": [{gauges}], \"valves\": [{valves}], {limits}}")
+  latch = if @latch { `, "latch": true` } else { "" }
+  io.save("plant.json", "\{\"pressures\": [{gauges}], \"valves\": [{valves}], {limits}{latch}}")
 }
 
 fn start_voter(port: net.Port, data: Str, file_limit: Int = usual_file_limit) -> exec.Child {
@@ -160,12 +161,16 @@ fn Plant.expected_result(self, cycle: Int) -> Text {
 }
 
 fn run_cycle(plant: Plant, edit controllers: [Client], cycle: Int) {
+  expect_cycle(plant, edit controllers, cycle, plant.expected_result(cycle))
+}
+
+fn expect_cycle(plant: Plant, edit controllers: [Client], cycle: Int, expected: Str) {
   tasks.each(edit controllers, (index, controller) => {
     source = Source.all[index]
     var values = words(point => plant.value(source, cycle, point))
     if source is :b { values.reverse() }
     reply = controller.ask("SUBMIT {cycle} {values.join(" ")}")
-    if reply[0] != plant.expected_result(cycle) { panic("cycle {cycle} has the wrong result") }
+    if reply[0] != expected { panic("cycle {cycle} has the wrong result") }
     if source is :c and cycle == 20 { _ = controller.ask(reply[2].replace("STATE", "ADOPT")) }
   })
 }
@@ -187,6 +192,36 @@ fn run(plant: Plant, port: net.Port) {
   }
 
   if exec.stop(second_run, :term, 10s) is not :exited(0) { panic("the voter didn't stop cleanly") }
+}
+
+// The operator removes every channel. A and B vouch for each other, which trips the voter, and they
+// get their vote once that's reset.
+fn run_with_operator(port: net.Port) {
+  plant = Plant { pressure_count: point_count, latch: true }
+  plant.write_config()
+  safe_state = words(point => plant.safe_value(point)).join(" ")
+  first_run = start_voter(port, "data-operator")
+  var desk = sign_in(port, operator), pair = channels[..2].map(name => sign_in(port, name))
+  for line in ["REMOVE A", "REMOVE B", "REMOVE C", "RESTORE A", "RESTORE B"] { _ = desk.ask(line) }
+  for edit controller in pair { _ = controller.ask("ADOPT 0 {safe_state}") }
+  for cycle in 1..=13 {
+    verdicts = if cycle <= 5 { "safe A=ignored B=ignored" } else { "held A=agreed B=agreed" }
+    expect_cycle(plant, edit pair, cycle, "RESULT {cycle} {verdicts} C=ignored {safe_state}")
+  }
+
+  _ = exec.stop(first_run, :kill, 10s)
+
+  second_run = start_voter(port, "data-operator")
+  desk = sign_in(port, operator)
+  standing = desk.ask("STATUS")[1]
+  if standing != "STANDING A=healthy B=healthy C=out tripped=1" {
+    panic("the kill left {standing}")
+  }
+
+  _ = desk.ask("RESET 1")
+  pair = channels[..2].map(name => sign_in(port, name))
+  run_cycle(plant, edit pair, 14)
+  _ = exec.stop(second_run, :kill, 10s)
 }
 
 // Signs in again and again until the voter is full, and returns the connections, still open.
@@ -245,6 +280,7 @@ fn main() {
   port = settings.port("PORT") else panic("PORT isn't set")
   run(Plant { pressure_count: point_count }, port)  // This one has the longest lines.
   run(Plant { pressure_count: 600 }, port)
+  run_with_operator(port)
   for file_limit in [usual_file_limit, 256] {
     for channel in channels {
       run_with_crowd(Plant { pressure_count: 0 }, port, channel, file_limit)
