@@ -58,7 +58,7 @@ pub inline fn Seat.standing_after(self, plant: Plant, tally: Tally) -> Standing 
 }
 
 // The ballot is itself among those that vouch, so it takes two of them.
-fn Tally.confirms(self, plant: Plant, ballot: Ballot) -> Bool {
+pub fn Tally.confirms(self, plant: Plant, ballot: Ballot) -> Bool {
   peers = @vouching else return is_clean(plant, ballot, @ballots)
   peers.size >= 2 and is_clean(plant, ballot, peers)
 }

@@ -92,6 +92,10 @@ pub type Voter {
     has_healthy(@seats) and @counted.size > 0
   }
 
+  // **The clock** has stopped exactly when a cycle that was under way no longer is, and has no
+  // result.
+  claim every method except [stop_clock] { notes_each_stop(old self, self) }
+
 pub Voter is store.Row
 
 pub fn Voter.new(plant: Plant) -> Voter {
@@ -122,14 +126,13 @@ pub fn Voter.submit(edit self, channel: Channel, ballot: Ballot) fails Refusal {
   // **No influence.** A channel that's excluded or out changes nothing at all.
   claim if old @seat(channel).standing is :excluded | :out { identical(self, old self) }
 
-  // A cycle is published as soon as its last healthy channel submits, from the healthy ballots.
+  // A cycle is published as soon as the last channel that it needs submits, from the healthy
+  // ballots.
   spec seats = with_ballot(old @seats, channel, ballot)
   spec completes_cycle = succeeds
     and ballot.cycle == open
-    and old @seat(channel).standing is :healthy(_)
-    and every seat in seats {
-      if seat.standing is :healthy(_) { seat.ballot is not none }
-    }
+    and sets_pace(seats, seats[Int(channel)])
+    and is_complete(seats)
 
   claim (@latest.cycle != old @latest.cycle) == completes_cycle
   claim if completes_cycle { @counted == healthy_ballots(seats) }
@@ -161,7 +164,7 @@ pub fn Voter.submit(edit self, channel: Channel, ballot: Ballot) fails Refusal {
 
   // Standings change only by the rules for probation and for strikes.
   claim if succeeds {
-    every i in 0..3 { is_earned(self, seats[i], @seats[i].standing, none) }
+    every i in 0..3 { is_earned(self, seats, i, none) }
   }
 
   claim every i in 0..3 {
@@ -192,7 +195,11 @@ pub fn Voter.submit(edit self, channel: Channel, ballot: Ballot) fails Refusal {
   }
 }
 
-fn has_healthy(seats: [Seat; 3]) -> Bool { seats.any(seat => seat.standing is :healthy(_)) }
+fn has_healthy(seats: [Seat; 3]) -> Bool {
+  claim result == not none_is_healthy(seats)
+
+  seats.any(seat => seat.standing is :healthy(_))
+}
 
 // A cycle begins with its first healthy ballot or, if no channel is healthy, its first on
 // probation.
@@ -267,6 +274,36 @@ pub fn Voter.reset(edit self, cycle: Cycle) fails Refusal {
 
 // Takes a channel out of service, and withdraws its ballot.
 pub fn Voter.remove(edit self, channel: Channel) {
+  claim never panics except [next_cycle]
+
+  spec was_out = old @seat(channel).standing is :out
+  claim @seat(channel).standing is :out
+  claim if was_out { identical(self, old self) }
+
+  // The cycle is published at once if the seats that are left complete it, and by the usual rules.
+  spec seats = without(old @seats, channel)
+  spec publishes = not was_out and is_complete(seats)
+  claim (@latest.cycle != old @latest.cycle) == publishes
+  claim @counted == if publishes { healthy_ballots(seats) } else { old @counted }
+  claim was_out or publishes or @seats == seats
+  claim if publishes {
+    every i in 0..3 {
+      @seats[i].ballot is none
+        and is_truly_reported(self, seats[i], i)
+        and is_earned(self, seats, i, none)
+        and is_fairly_judged(self, seats, i)
+    }
+  }
+
+  // The operator can't get the plant out of its safe state unless the other two channels agree.
+  claim if @latest != old @latest and not vote.is_safe_state(@plant, @latest.outcome.values) {
+    are_healthy_and_agree(
+      @plant,
+      old @seats[(Int(channel) + 1) % 3],
+      old @seats[(Int(channel) + 2) % 3],
+    )
+  }
+
   if @seat(channel).standing is :out { return }
 
   had_begun = @has_begun()
@@ -284,7 +321,15 @@ pub fn Voter.remove(edit self, channel: Channel) {
   if @has_all_ballots() { @publish() }
 }
 
+// Lets a channel that's out adopt again.
 pub fn Voter.restore(edit self, channel: Channel) {
+  claim never panics
+  claim identical(self, Voter { ..old self, seats: @seats })
+  claim every i in 0..3 {
+    is_restored = i == Int(channel) and old @seats[i].standing is :out
+    @seats[i] == if is_restored { Seat { standing: :excluded } } else { old @seats[i] }
+  }
+
   if @seat(channel).standing is :out { @seats[Int(channel)] = Seat { standing: :excluded } }
 }
 
@@ -293,9 +338,9 @@ pub fn Voter.restore(edit self, channel: Channel) {
 pub fn Voter.awaited_cycle(self) -> Cycle? {
   claim never panics except [next_cycle]
 
-  spec has_begun = healthy_ballots(@seats).size > 0
+  spec has_begun = is_under_way(@seats)
   spec is_owed = any seat in @seats { seat.standing is :probation(_, due) and due == @latest.cycle }
-  claim (result is not none) == (has_begun or is_owed)
+  claim (result is not none) == (has_begun or (is_owed and not @was_stopped))
   claim if result is some(cycle) {
     cycle == @latest.cycle + if has_begun { 1 } else { 0 }
   }
@@ -313,9 +358,9 @@ pub fn Voter.awaited_cycle(self) -> Cycle? {
 pub fn Voter.time_out(edit self, cycle: Cycle) {
   claim never panics except [next_cycle]
 
-  // A timeout publishes the open cycle if any healthy channel has submitted, from just those.
+  // A timeout publishes the open cycle if it's under way, from just the healthy ballots.
   spec ballots = healthy_ballots(old @seats)
-  spec publishes = cycle == old @latest.cycle + 1 and ballots.size > 0
+  spec publishes = cycle == old @latest.cycle + 1 and is_under_way(old @seats)
   claim (@latest.cycle != old @latest.cycle) == publishes
   claim @counted == if publishes { ballots } else { old @counted }
   claim if publishes {
@@ -327,13 +372,12 @@ pub fn Voter.time_out(edit self, cycle: Cycle) {
   }
 
   // It's too late for a probation's ballot, unless the next cycle's clock has taken over.
-  spec is_over = publishes or (cycle == old @latest.cycle and ballots.size == 0)
+  spec is_over =
+    publishes or (cycle == old @latest.cycle and ballots.size == 0 and not old @was_stopped)
   spec timed_out = if is_over { some(cycle) } else { none }
 
   // Standings change only by the rules for probation and for strikes.
-  claim every i in 0..3 {
-    is_earned(self, old @seats[i], @seats[i].standing, timed_out)
-  }
+  claim every i in 0..3 { is_earned(self, old @seats, i, timed_out) }
 
   claim every i in 0..3 {
     if publishes {
@@ -358,9 +402,12 @@ fn Voter.publish(edit self) {
   claim @latest.cycle == old @latest.cycle + 1 and @counted == healthy_ballots(old @seats)
   claim every seat in @seats { seat.ballot is none }
   claim every i in 0..3 { is_truly_reported(self, old @seats[i], i) }
-  claim every i in 0..3 { is_earned(self, old @seats[i], @seats[i].standing, none) }
+  claim every i in 0..3 { is_earned(self, old @seats, i, none) }
   claim every i in 0..3 { is_fairly_judged(self, old @seats, i) }
   claim spares_agreeing_channels(self, old @seats)
+  claim if @latest.outcome.rules is not none and @counted.size < 3 {
+    has_agreeing_pair(@plant, old @seats)
+  }
 
   tally = take_tally(@plant, @open_cycle(), @seats)
   var verdicts = [Verdict.missing; 3]
@@ -385,7 +432,7 @@ fn Voter.publish(edit self) {
 fn take_tally(plant: Plant, cycle: Cycle, seats: [Seat; 3]) -> Tally {
   require seats.all(seat => seat.fits(plant))
 
-  // These two carry the vote's claims over from a list of values to the seats that they came from.
+  // These carry the vote's claims over from a list of values to the seats that they came from.
   claim if result.outcome.rules is not none {
     seats.count(seat => seat.standing is :healthy(_) and agrees_with(plant, result.outcome, seat))
       >= 2
@@ -396,6 +443,16 @@ fn take_tally(plant: Plant, cycle: Cycle, seats: [Seat; 3]) -> Tally {
       if i != j and are_healthy_and_agree(plant, seats[i], seats[j]) {
         agrees_with(plant, result.outcome, seats[i])
       }
+    }
+  }
+
+  claim if result.outcome.rules is not none and result.ballots.size < 3 {
+    has_agreeing_pair(plant, seats)
+  }
+
+  claim every i in 0..3 {
+    if none_is_healthy(seats) and seats[i].trial_ballot() is some(ballot) {
+      result.confirms(plant, ballot) == is_vouched_for(plant, seats, i, ballot.values)
     }
   }
 
@@ -432,6 +489,46 @@ spec fn with_ballot(seats: [Seat; 3], channel: Channel, ballot: Ballot) -> [Seat
   changed
 }
 
+// The seats once a channel has been removed. If it was the last healthy one, every probation ends.
+spec fn without(seats: [Seat; 3], channel: Channel) -> [Seat; 3] {
+  [left_in(seats, 0, channel), left_in(seats, 1, channel), left_in(seats, 2, channel)]
+}
+
+spec fn left_in(seats: [Seat; 3], index: Int, removed: Channel) -> Seat {
+  if index == Int(removed) { return Seat { standing: :out } }
+  was_last = every i in 0..3 { (seats[i].standing is :healthy(_)) == (i == Int(removed)) }
+  is_ended = was_last and seats[index].standing is :probation(_, _)
+  if is_ended { Seat { standing: :excluded } } else { seats[index] }
+}
+
+spec fn none_is_healthy(seats: [Seat; 3]) -> Bool {
+  every seat in seats { seat.standing is not :healthy(_) }
+}
+
+// **Timing.** The healthy channels set a cycle's pace or, if there are none, those on probation.
+spec fn sets_pace(seats: [Seat; 3], seat: Seat) -> Bool {
+  seat.standing is :healthy(_) or (seat.standing is :probation(_, _) and none_is_healthy(seats))
+}
+
+spec fn is_under_way(seats: [Seat; 3]) -> Bool {
+  any seat in seats { sets_pace(seats, seat) and seat.ballot is not none }
+}
+
+spec fn is_complete(seats: [Seat; 3]) -> Bool {
+  are_enough =
+    not none_is_healthy(seats) or seats.count(seat => seat.standing is :probation(_, _)) >= 2
+  are_enough and every seat in seats {
+    if sets_pace(seats, seat) { seat.ballot is not none }
+  }
+}
+
+spec fn notes_each_stop(before: Voter, after: Voter) -> Bool {
+  is_same_cycle = after.latest.cycle == before.latest.cycle
+  stops = is_same_cycle and is_under_way(before.seats) and not is_under_way(after.seats)
+  (after.clock_stops != before.clock_stops) == stops
+    and after.was_stopped == (stops or (is_same_cycle and before.was_stopped))
+}
+
 spec fn contradicts(seat: Seat, ballot: Ballot) -> Bool {
   seat.ballot is some(first) and first.cycle == ballot.cycle and first.values != ballot.values
 }
@@ -454,7 +551,7 @@ spec fn is_truly_reported(voter: Voter, before: Seat, index: Int) -> Bool {
   is_healthy = before.standing is :healthy(_)
   was_counted = is_healthy and before.ballot is not none
   is_voted = voter.latest.outcome.rules is not none
-  agrees = agrees_with(voter.plant, voter.latest.outcome, before)
+  agrees = agrees_with(voter.plant, latest_vote(voter), before)
   match voter.latest.verdicts[index] {
     :ignored => not is_healthy
     :missing => is_healthy and before.ballot is none
@@ -462,6 +559,11 @@ spec fn is_truly_reported(voter: Voter, before: Seat, index: Int) -> Bool {
     :agreed => was_counted and agrees
     :outvoted => was_counted and is_voted and not agrees
   }
+}
+
+// Channels are judged by the vote, even if a trip held it back.
+spec fn latest_vote(voter: Voter) -> Outcome {
+  vote.vote(voter.plant, voter.counted.map(ballot => ballot.values))
 }
 
 spec fn agrees_with(plant: Plant, outcome: Outcome, seat: Seat) -> Bool {
@@ -472,14 +574,21 @@ spec fn agrees_with(plant: Plant, outcome: Outcome, seat: Seat) -> Bool {
 
 // **Probation.** Without adopting, an excluded channel stays excluded. A probation is judged as
 // soon as the cycle that's due has both its ballot and a result. It ends in exclusion exactly when
-// that ballot disagrees with a healthy one, or the cycle is skipped or missed.
-spec fn is_earned(voter: Voter, before: Seat, after: Standing, timed_out: Cycle?) -> Bool {
+// that ballot disagrees with a healthy one, or isn't vouched for while none is healthy, or the
+// cycle is skipped or missed.
+spec fn is_earned(voter: Voter, seats: [Seat; 3], index: Int, timed_out: Cycle?) -> Bool {
+  before = seats[index]
+  after = voter.seats[index].standing
   if before.standing is :healthy(_) { return after is not :probation(_, _) }
   :probation(clean, due) = before.standing else return after == before.standing
 
   if before.ballot is some(ballot) and ballot.cycle == due and voter.latest.cycle == due {
-    was_clean = voter.counted.size > 0 and every other in voter.counted {
-      vote.in_agreement(voter.plant, :pair, ballot.values, other.values)
+    was_clean = if none_is_healthy(seats) {
+      is_vouched_for(voter.plant, seats, index, ballot.values)
+    } else {
+      voter.counted.size > 0 and every other in voter.counted {
+        vote.in_agreement(voter.plant, :pair, ballot.values, other.values)
+      }
     }
 
     return match after {
@@ -492,8 +601,23 @@ spec fn is_earned(voter: Voter, before: Seat, after: Standing, timed_out: Cycle?
   }
 
   is_skipped = before.ballot is some(later) and later.cycle > due
-  is_missed = timed_out == due or voter.latest.cycle > due
+  is_missed = timed_out == due
+    or voter.latest.cycle > due
+    or (voter.latest.cycle == due and none_is_healthy(seats))
   if is_skipped or is_missed { after is :excluded } else { after == before.standing }
+}
+
+// Some other channel on probation submitted, and every one that did agrees.
+spec fn is_vouched_for(plant: Plant, seats: [Seat; 3], index: Int, values: Values) -> Bool {
+  has_peer = any i in 0..3 {
+    i != index and seats[i].standing is :probation(_, _) and seats[i].ballot is not none
+  }
+
+  has_peer and every i in 0..3 {
+    if i != index and seats[i].standing is :probation(_, _) and seats[i].ballot is some(other) {
+      vote.in_agreement(plant, :pair, values, other.values)
+    }
+  }
 }
 
 // No method, even one that's added later, can forgive a channel between results, or let one back
@@ -519,7 +643,7 @@ spec fn takes_no_shortcut(before: Voter, after: Voter, index: Int) -> Bool {
 // result, and otherwise keeps them all.
 spec fn is_fairly_judged(voter: Voter, before: [Seat; 3], index: Int) -> Bool {
   :healthy(strikes) = before[index].standing else return true
-  agrees = agrees_with(voter.plant, voter.latest.outcome, before[index])
+  agrees = agrees_with(voter.plant, latest_vote(voter), before[index])
   is_at_fault = if before[index].ballot is none {
     before.count(seat => seat.standing is :healthy(_) and seat.ballot is none) == 1
   } else {
@@ -548,6 +672,10 @@ spec fn spares_agreeing_channels(voter: Voter, before: [Seat; 3]) -> Bool {
       }
     }
   }
+}
+
+spec fn has_agreeing_pair(plant: Plant, seats: [Seat; 3]) -> Bool {
+  any i in 0..3 { are_healthy_and_agree(plant, seats[i], seats[(i + 1) % 3]) }
 }
 
 spec fn are_healthy_and_agree(plant: Plant, a: Seat, b: Seat) -> Bool {
