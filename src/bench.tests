@@ -31,7 +31,7 @@ pub fn mixed_setup() -> Setup {
 }
 
 // A plant with one to five points, which may be all pressures or all valves.
-pub fn random_setup(seed: u64) -> Setup {
+pub fn random_setup(seed: u64, latch: Bool) -> Setup {
   var rng = random.new(seed), names: List<Text> = ["p", "p1", "p10", "open", "0"]
   rng.shuffle(edit names)
   point_count = 1 + rng.below(names.size)
@@ -42,12 +42,7 @@ pub fn random_setup(seed: u64) -> Setup {
     gauge(names[i], tolerance, rng.below(tolerance + 1), rng.below(20_000) - 10_000)
   })
 
-  Setup {
-    points,
-    strike_limit: 1 + rng.below(5),
-    probation_length: 1 + rng.below(5),
-    latch: rng.below(2) == 0,
-  }
+  Setup { points, strike_limit: 1 + rng.below(5), probation_length: 1 + rng.below(5), latch }
 }
 
 // Most steps are sensible ones, or no probation would ever be completed. One controller at a time

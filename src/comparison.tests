@@ -58,7 +58,8 @@ fn compare(setup: Setup, seed: u64, has_operator: Bool, step_count: Int) -> List
 }
 
 test "the voter agrees with the model on any plant" (plant_seed: u64, seed: u64) {
-  _ = compare(random_setup(plant_seed), seed, has_operator: each(false, true), 300)
+  (has_operator, latch) = each((false, false), (true, false), (true, true))
+  _ = compare(random_setup(plant_seed, latch), seed, has_operator, 300)
 }
 
 test "a long run agrees with the model, and reaches the rare states" {

@@ -587,8 +587,8 @@ fn with_plant(setup: Setup, scenario: fn()) {
 }
 
 test "the server agrees with the model on any plant" (plant_seed: u64, seed: u64) {
-  setup = random_setup(plant_seed)
-  has_operator = each(false, true)
+  (has_operator, latch) = each((false, false), (true, false), (true, true))
+  setup = random_setup(plant_seed, latch)
   with_plant(setup, () => { _ = compare_server(setup, seed, has_operator, 2) })
 }
 
