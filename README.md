@@ -1,15 +1,15 @@
 # Redundant channel voter
-A TCP server for bench-testing three redundant controllers, on channels A, B and C. Each submits its pressures and valve decisions for a numbered cycle. The voter answers with the middle value or the majority, excludes a channel that drifts, and lets it back only after a clean probation. Without two healthy channels in agreement, the answer is the configured safe state.
+A TCP server for bench-testing three redundant controllers, on channels A, B and C. Each submits its pressures and valve decisions for a numbered cycle. The voter answers with the middle value or the majority, excludes a channel that drifts, and lets it back only after a clean probation. Without two healthy channels in agreement, the answer is the configured safe state. An operator can take a channel out of service, and can have the safe state latch until it's reset.
 
 ## Running it
     stet build
     export TOKENS=A:$(openssl rand -hex 16),B:$(openssl rand -hex 16),C:$(openssl rand -hex 16)
     tmp/main --listen 127.0.0.1:7400 --config plant.json --data data --timeout 1s
 
-- **TOKENS** has each channel's secret. A token with any other name may only read. Nothing is encrypted, so keep the voter on the bench's own network.
-- **--config** describes the plant, as [plant.json](plant.json) does: up to 1,000 pressures and valves, each with its safe value, and how long exclusion and probation take.
-- **--data** is a folder that keeps every result and the channels' standings across restarts. It belongs to one config. For a fresh run, use a new folder.
-- **--timeout** is how long a cycle waits after its first healthy submission. Make it longer than the controllers' period, so that one which runs early can't make the others late.
+- **TOKENS** has each channel's secret, and may have one named `operator`. A token with any other name may only read. Nothing is encrypted, so keep the voter on the bench's own network.
+- **--config** describes the plant, as [plant.json](plant.json) does: up to 1,000 pressures and valves, each with its safe value, and how long exclusion and probation take. It may also say `"latch": true` (see Trips).
+- **--data** is a folder that keeps every result, the channels' standings and any trip across restarts. It belongs to one config, including its `latch`. For a fresh run, use a new folder.
+- **--timeout** is how long a cycle waits after its first healthy submission or, with no healthy channel, its first on probation. Make it longer than the controllers' period, so that one which runs early can't make the others late.
 
 ## The protocol
 A request is one line, of up to 64 KB. The first has to be HELLO.
@@ -21,6 +21,11 @@ A request is one line, of up to 64 KB. The first has to be HELLO.
 | `ADOPT cycle values` | Starts an excluded channel's probation, if it repeats the latest STATE |
 | `RESULT cycle` | Gets a published result |
 | `STATUS` | Gets the latest result. Before cycle 1, that's cycle 0, the safe state |
+| `RESET cycle` | Clears the trip that this cycle caused |
+| `REMOVE channel` | Takes A, B or C out of service |
+| `RESTORE channel` | Makes an out channel `excluded`, so that it can adopt |
+
+The last three are only for the operator, and reply as STATUS does once they're saved.
 
 The values are one `name=value` for each point, in any order. A valve is `open` or `closed`. A pressure is a decimal of up to three places, within ±10^12. Here A submits 50, B submits 50.2, and C says:
 
@@ -32,8 +37,8 @@ Every reply but an error has these three lines:
     STANDING A=healthy B=healthy C=suspect:1/3
     STATE 1 separator=50.2 inlet=open blowdown=closed
 
-- **RESULT** never changes. It says whether the cycle was voted as a `triple` or a `pair`, or is `safe`, and whether each channel `agreed`, was `outvoted`, was `unconfirmed` (no two agreed), was `missing`, or was `ignored` (it wasn't healthy).
-- **STANDING** is how each channel stands now: `healthy`, `suspect:STRIKES/LIMIT` (which still counts as healthy), `excluded` or `probation:CLEAN/NEEDED`.
+- **RESULT** never changes. It says whether the cycle was voted as a `triple` or a `pair`, is `safe`, or was voted but `held` by a trip, and whether each channel `agreed`, was `outvoted`, was `unconfirmed` (no two agreed), was `missing`, or was `ignored` (it wasn't healthy).
+- **STANDING** is how each channel stands now: `healthy`, `suspect:STRIKES/LIMIT` (which still counts as healthy), `excluded`, `probation:CLEAN/NEEDED` or `out`. During a trip, it ends with `tripped=CYCLE`.
 - **STATE** is the latest result, which a returning controller has to adopt.
 
 An error is one line, `ERR word`. **A controller that gets no result should go to its own safe state.** It's always safe to send the same SUBMIT again.
@@ -45,9 +50,12 @@ An error is one line, `ERR word`. **A controller that gets no result should go t
 | `conflict` | The channel has already submitted other values for this open cycle. The first ones stand |
 | `pending` | There's no result yet. A SUBMIT gives up 5 s after the timeout, but isn't withdrawn |
 | `stale`, `mismatch`, `healthy` | ADOPT isn't for the latest cycle, has other values, or isn't needed |
-| `observer` | This token may only read |
+| `out` | The channel is out of service, so it can't adopt |
+| `stale`, `unsafe` | RESET doesn't name the trip in force, or the latest result isn't `held` |
+| `observer` | An observer sent SUBMIT or ADOPT |
+| `forbidden` | The operator sent SUBMIT or ADOPT, or another token sent an operator's command |
 | `down` | The disk failed, so the request may or may not have taken effect |
-| `denied`, `unknown`, `long`, `full` | A bad sign-in, no such command, too long a line or too many connections (a channel may have 32). The connection is closed |
+| `denied`, `unknown`, `long`, `full` | A bad sign-in, no such command, too long a line or too many connections (a channel or the operator may have 32). The connection is closed |
 
 ## The rules
 Two channels *agree* if all of their valves match and all of their pressures are within tolerance. A cycle is published as soon as every healthy channel has submitted, or else at the timeout.
@@ -62,40 +70,50 @@ Two channels *agree* if all of their valves match and all of their pressures are
 
 **Probation.** An excluded controller takes on the values in STATE, and sends them back with ADOPT. For each of the next `probation_cycles` cycles, it has to agree within `pair_tolerance` with every healthy channel that submitted. It's then healthy again. One bad or missed cycle excludes it, and it has to adopt again.
 
-[NOTES.md](NOTES.md) has the finer points, and the questions that the spec left open.
+**Trips.** With `latch`, any `safe` result after cycle 0 trips the voter. Every result, and STATE, then has the safe values, and a cycle that would have been `triple` or `pair` is `held`. The channels' words, strikes and probations go on as usual. While the latest result is `held`, RESET clears the trip for later results.
+
+**Out of service.** REMOVE works on any channel, even the last healthy one. It's then treated as excluded, but can't adopt until it's restored. Its values for the open cycle are withdrawn. The cycle is published at once if it then has all the submissions that it needs, and its timeout stops if none that would start it is left. Removing an out channel, or restoring one that isn't out, changes nothing.
+
+**With no healthy channel,** those on probation vouch for each other. Removing the last healthy one ends every probation, so they have to adopt afresh. A cycle is published once all on probation have submitted, if they're at least two, or else at the timeout, and is always `safe`. It's clean for a channel that submitted and agrees within `pair_tolerance` with every other that did, if there was one. Any other on probation is excluded.
+
+[NOTES.md](NOTES.md) has the finer points, and the questions that are still open.
 
 ## What's proved
 **The voter's decisions,** for any plant and any order of requests and timeouts, until the cycle numbers run out (see below).
-- A result is the vote on that cycle's values from the channels that were healthy, and no others. It's published exactly when the last of them submits, or at a timeout once one of them has.
+- A result is the vote on that cycle's values from the channels that were healthy, and no others, unless it's held. It's published exactly when a SUBMIT or a REMOVE leaves none of them to wait for, or at a timeout while one of them has values in. With none healthy, the same goes for those on probation, and it takes two to publish before the timeout.
 - The vote follows the table above. It's the safe state whenever no two healthy channels agree.
 - A voted pressure lies between those of any two channels that were counted, and a voted valve is never against two of them.
-- The word that a result gives each channel is true of what it did in that cycle. A voted result has at least two that `agreed`, and a safe one has none that `agreed` or was `outvoted`.
+- The word that a result gives each channel is true of what it did in that cycle. A voted result has at least two that `agreed`, and a safe one has none that `agreed` or was `outvoted`. Words and strikes go by the vote, even if it's held.
 - A channel gets a strike exactly when it's outvoted or is the only one missing. It loses just one when it agrees with a voted result, keeps them all otherwise, and is excluded exactly when they reach the limit. So it can't stay healthy once it has been outvoted `strikes_to_exclude` times more than it has agreed.
-- Two healthy channels that agree with each other by the cycle's rules are never outvoted, and one channel is always left healthy.
-- An excluded channel's submission changes nothing. One on probation can change only its own standing and its own waiting values.
-- A probation starts only by adopting exactly the latest result. Each clean cycle advances it by one, and the channel is back, with no strikes, after exactly `probation_cycles` of them. It's excluded again exactly when it disagrees with a healthy channel, skips a cycle, or hasn't submitted by the cycle's timeout or the next result. A clean cycle's values are within `pair_tolerance` of the result, if that was voted.
-- The voter refuses a SUBMIT or an ADOPT only for the reasons above, and then changes nothing.
+- Two healthy channels that agree with each other by the cycle's rules are never outvoted, and only REMOVE can leave no channel healthy.
+- A submission from a channel that's excluded or out changes nothing. While any channel is healthy, one on probation can change only its own standing and its own waiting values.
+- A probation starts only by adopting exactly the latest result. Each clean cycle advances it by one, and the channel is back, with no strikes, after exactly `probation_cycles` of them. It's excluded again exactly when it disagrees with a healthy channel, isn't vouched for while none is healthy, skips a cycle, or hasn't submitted by the cycle's timeout or the next result, or when the last healthy channel is removed. A clean cycle's values are within `pair_tolerance` of the result, if that's `triple` or `pair`.
+- The voter trips exactly when a latching plant gets a safe result after cycle 0. Every result then has the safe values, and the trip keeps its number, until a RESET names it while the latest result is held. No result is held without a trip.
+- REMOVE withdraws the channel's values, and it stays out until RESTORE, which only makes it excluded. So it's counted again only after a whole probation.
+- RESET and RESTORE publish nothing. A result that REMOVE publishes is the safe state unless the other two channels are healthy and agree.
+- The voter refuses a SUBMIT, an ADOPT or a RESET only for the reasons above, and then changes nothing.
 
 **What's saved,** for every change to the store. These are also checked on every write.
 - Each cycle's result is saved under its own number, as the voter published it, in the change that publishes it. No other result is saved, and none is edited or removed.
 - The saved voter is never removed or given another plant, and never goes back a cycle or passes over one.
 
 **Requests and replies.**
-- A request that's accepted is read as it was written: its command, its cycle, and for each point the value after that point's name.
+- A request that's accepted is read as it was written: its command, its cycle or channel, and for each point the value after that point's name.
 - In a reply, each channel's letter is followed by its own word and its own standing, and each point's name by its own value.
-- A SUBMIT or an ADOPT reaches the voter unaltered, and only for the channel that the client's token names. An observer changes nothing, and no request can force a timeout.
+- A SUBMIT or an ADOPT reaches the voter unaltered, and only for the channel that the client's token names. RESET, REMOVE and RESTORE reach it unaltered, and only from the operator. An observer changes nothing, and no request can force a timeout.
 - Until a client has signed in, its request gets no reply but `ERR denied`. `ERR long` and `ERR full` are sent from outside that proof.
 
 ### Where the proofs stop
 - **At the last cycle number, 2^63-1.** A step that would have to count past it panics. That's proved to be the only way that the voter's decisions can panic. The code around them isn't proved not to.
 - **At the libraries.** The proofs assume that the store keeps what it's given, and that the check of a token names its true owner. They use the library's reading and writing of a decimal, and don't prove it.
-- **At time.** They say which cycle's clock is running, and what its timeout does, but not when that comes.
+- **At time.** They say which cycle's clock is running, what stops it, and what its timeout does, but not when that comes.
 
 ## What's only tested
-Random runs compare the voter with a plain model, on plants with different points, tolerances and limits, from the text of the config and the requests to the text of the replies. Shorter ones do so with the whole server, through timeouts and power failures. Those runs, and tests of single cases, are all that cover these:
-- Reading the config and the token in HELLO, that a well-formed request is accepted, which word an error has, and how a standing (with its numbers) or the kind of vote is written.
+Random runs compare the voter with a plain model, on plants with different points, tolerances and limits, with and without a latch and an operator, from the text of the config and the requests to the text of the replies. Shorter ones do so with the whole server, through timeouts and power failures. Those runs, and tests of single cases, are all that cover these:
+- Reading the config and the token in HELLO, that a well-formed request is accepted, which word an error has, and how a standing (with its numbers), a trip or the kind of vote is written.
 - That the server applies each request to the saved voter, and replies with the result that was asked for.
 - That no token is sent, logged or saved, and that no reply depends on another client's token.
-- That other clients can't use up a channel's connections.
-- When the timeout fires, and what happens when clients race with it or with each other.
-- That results and standings survive crashes, power failures and a bad disk. That's simulated, apart from a real kill with each of two plants of 1,000 points.
+- That other clients can't use up a channel's or the operator's connections.
+- When the timeout fires, that one which has stopped starts afresh, and what happens when clients race with it or with each other.
+- That results, standings and trips survive crashes, power failures and a bad disk. That's simulated, apart from a real kill with each of three plants of 1,000 points.
+- That data from before there was an operator still opens.
