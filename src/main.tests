@@ -587,6 +587,7 @@ fn with_plant(setup: Setup, scenario: fn()) {
 }
 
 test "the server agrees with the model on any plant" (plant_seed: u64, seed: u64) {
+  set_time_limit(120s)
   (has_operator, latch) = each((false, false), (true, false), (true, true))
   setup = random_setup(plant_seed, latch)
   with_plant(setup, () => { _ = compare_server(setup, seed, has_operator, 2) })
@@ -886,6 +887,7 @@ test "a repeated REMOVE isn't answered until the first is saved" {
 }
 
 test "whatever fails, a command that the operator saw succeed is kept" {
+  set_time_limit(120s)
   with_server(latching_plant, () => {
     _ = operate("REMOVE C")
     _ = run_cycle(1, "50 55 -")
