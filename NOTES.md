@@ -1,10 +1,8 @@
 # Notes
 
 ## Open questions
-The operator's ticket left these open, so they were decided here. Each is the owner's to overrule.
-- **Can `latch` be turned on or off for an existing data folder?** No. It's part of the config, so the voter exits with 2, as it does for any other change. Turning it off would end a trip without a RESET.
-- **Do the cycles in which channels vouch for each other trip the voter?** Yes, like any `safe` result. So while none is healthy, a channel on probation can get a cycle published and trip the voter, and rule 3 allows for that.
-- **Does a removed channel still judge a late probation?** Yes, for the one cycle that was published before the REMOVE, when it was healthy. The alternative would judge the same values differently by when they arrived.
+The ticket on changing the config left this open, so it was decided here. It's the owner's to overrule.
+- **What happens if the latch is switched off during a trip?** The voter starts, and the trip stays in force until the operator resets it, as rule 8 requires. Only later trips are prevented. So a bench with no operator's token has to add one to get out of that trip.
 
 ## Rules that must always hold
 1. Values from different cycles are never voted together.
@@ -14,9 +12,12 @@ The operator's ticket left these open, so they were decided here. Each is the ow
 5. One channel can't pull a voted pressure outside what the other two said, or move a valve against them.
 6. A healthy channel that keeps being outvoted, or being the only one missing, is excluded. One that agrees, in time, never is. One that's wrong or missing only every other cycle can stay healthy, since each good cycle takes its strike off again, unless `strikes_to_exclude` is 1.
 7. No other client can use up the connections that a channel or the operator needs.
-8. Once tripped, every result is the safe state until the operator resets that very trip.
+8. Once tripped, every result is the safe state until the operator resets that very trip, even if the latch is switched off.
 9. A removed channel's values count in no later result until it's restored and has completed a whole probation.
 10. No operator's command changes a published result, or gets anything but the safe state without two healthy channels in agreement.
+11. Every cycle is voted by the tolerances that the voter is running with when it publishes that cycle.
+12. A change of config by itself moves no channel's standing.
+13. A config that's refused changes nothing in the run.
 
 ## Other rules that a user would notice
 - The state that a returning controller adopts is the latest published result: its cycle number, pressures and valve positions. The voter never sees a controller's inner state, such as an integrator. After a `held` result that's the safe values, even once the trip has been reset.
@@ -35,6 +36,9 @@ The operator's ticket left these open, so they were decided here. Each is the ow
 - When one of three healthy channels misses a cycle, the other two are held to `pair_tolerance` for it.
 - A channel on probation may submit after the cycle's result, until that cycle's timeout, unless none was healthy for that cycle. If the next cycle has begun by then, it has until that one's result, even if a REMOVE stops that one's timeout. Submitting for a later cycle than the one that it owes fails the probation, unless that SUBMIT is refused as `early`.
 - A probation is judged against the healthy channels' own values, so it can go on while the answer is the safe state. That's how the voter recovers when only one healthy channel is left.
+- A removed channel still judges a late probation for the one cycle that was published before the REMOVE, when it was healthy.
+- A late probation goes by the `pair_tolerance` in force when it arrives, even if that cycle was voted by another. So after a tightening, the healthy channels' values can be too far apart for any to pass.
+- The cycles in which channels vouch for each other trip a latching voter, like any `safe` result. So while none is healthy, a channel on probation can cause a trip.
 - ADOPT has to arrive before the next result. After `ERR stale`, a controller asks for STATUS and tries again.
 - ADOPT during a probation starts it over, and withdraws the channel's values for the open cycle. If none is healthy and no other has submitted, that stops the timeout. A channel rejoins with no strikes.
 - `pair_tolerance` may equal `tolerance`, but can't be more. A difference of exactly the tolerance counts as agreement.
@@ -43,5 +47,6 @@ The operator's ticket left these open, so they were decided here. Each is the ow
 - No cycle times out during a shutdown. After a restart, the open cycle keeps its submissions and gets a whole timeout again.
 - Each channel and the operator may have 32 connections at once, and the observers 32 between them. That drops to a sixth of what the process has room for, if that's less. A HELLO beyond it gets `ERR full`, and those that are open carry on.
 - A connection that has signed in is never closed for being idle. One whose SUBMIT is waiting counts until that has its reply, even if the client has gone.
+- A result doesn't record the tolerances that it was voted by, and isn't voted again when they change.
 - Results are never removed, so the data folder grows with the run.
-- The voter exits with 2 for a bad option, config or TOKENS, or for data that belongs to another config.
+- The voter exits with 2 for a bad option, config or TOKENS, or for data whose config differs in more than tolerances and `latch`.
