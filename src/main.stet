@@ -41,7 +41,10 @@ fn main() {
   data: Path = options.data?.path() else "data"
   with saved_state.Store = saved_state_disk.open_in(database, data) {
     if not database.change(rules.no_caller(), (state, _) => state.set_up(plant)) {
-      fail config.exit_error(bad_setting, "the data is from another config, so use a new folder")
+      fail config.exit_error(
+        bad_setting,
+        "the data is from another config, so use a new folder (only tolerances may change)",
+      )
     }
 
     database.upkeep().run(() => serve(options.listen, tokens, options.timeout))

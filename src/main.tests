@@ -394,7 +394,7 @@ test "the voter won't start on a bad config, or on another config's data" {
       (`"safe": 0`, `"safe": 0.0001`, "safe"),
       (`"tolerance": 2`, `"tolerance": -2`, "tolerance"),
       (`"v"`, `"` + "v".repeat(33) + `"`, "1 to 32"),
-      (`"tolerance": 2`, `"tolerance": 3`, "another config"),
+      (`"safe": 0`, `"safe": 1`, "another config"),
       (`"closed"`, `"open"`, "another config"),
     )
     write_file("plant.json", plant_json.replace(from, to))
@@ -930,4 +930,132 @@ test "data from before there was an operator still opens" {
         == "RESULT 1 triple A=agreed B=agreed C=agreed {flowing("50.1")}"
     },
   )
+}
+
+// ## Changing the config, on the example plant
+
+const all_agreed = "triple A=agreed B=agreed C=agreed"
+
+fn tuned(tolerance: Str, pair_tolerance: Str) -> Text {
+  example_plant
+    .replace(`"tolerance": 0.5`, "\"tolerance\": {tolerance}")
+    .replace(`"pair_tolerance": 0.25`, "\"pair_tolerance\": {pair_tolerance}")
+}
+
+// Kills the voter, and starts it with this config, which mustn't change what STATUS shows.
+fn restart_with(config: Str) {
+  before = operate("STATUS")
+  write_file("plant.json", config)
+  restart_after(() => scenarios.kill())
+  expect operate("STATUS") == before
+}
+
+test "a tolerance may go up, and down again" {
+  with_server(example_plant, () => {
+    _ = run_cycle(1, "50 50 50")
+    restart_with(tuned("1", "0.25"))
+    expect run_cycle(2, "50 50.2 51")[0] == "RESULT 2 {all_agreed} {flowing("50.2")}"
+    _ = run_cycle(3, "50 50 50")
+    restart_with(example_plant)
+    expect run_cycle(4, "50 50.2 51")[..2] == [
+      "RESULT 4 triple A=agreed B=agreed C=outvoted {flowing("50.2")}",
+      "STANDING A=healthy B=healthy C=suspect:1/3",
+    ]
+  })
+}
+
+test "new tolerances keep strikes and removals" {
+  with_server(example_plant, () => {
+    for cycle in 1..=2 { _ = run_cycle(cycle, "50 50 60") }
+    expect operate("REMOVE A")[1] == "STANDING A=out B=healthy C=suspect:2/3"
+    restart_with(tuned("0.5", "0.5"))
+    expect run_cycle(3, "- 50 50.4")[..2] == [
+      "RESULT 3 pair A=ignored B=agreed C=agreed {flowing("50.2")}",
+      "STANDING A=out B=healthy C=suspect:1/3",
+    ]
+  })
+}
+
+test "the open cycle keeps its submissions, and is voted by the new tolerances" {
+  with_server(example_plant, () => {
+    post("A", "SUBMIT 1 {flowing("50")}")
+    post("B", "SUBMIT 1 {flowing("50.7")}")
+    restart_with(tuned("1", "0.25"))
+    expect run_cycle(1, "- - 51.4")[0] == "RESULT 1 {all_agreed} {flowing("50.7")}"
+  })
+}
+
+// C drifts until it's excluded, and adopts cycle 3.
+fn put_c_on_probation() {
+  for cycle in 1..=3 { _ = run_cycle(cycle, "50 50 60") }
+  expect send("C", "ADOPT 3 {flowing("50")}").contains("C=probation:0/5")
+}
+
+test "a probation keeps its clean cycles, and goes on by the new tolerances" {
+  with_server(example_plant, () => {
+    put_c_on_probation()
+    _ = run_cycle(4, "50 50 50.2")
+    expect run_cycle(5, "50 50 50.2")[1].ends_with("C=probation:2/5")
+    restart_with(tuned("0.5", "0.1"))
+    expect run_cycle(6, "50 50 50.1")[1].ends_with("C=probation:3/5")
+    expect run_cycle(7, "50 50 50.2")[1].ends_with("C=excluded")
+  })
+}
+
+test "a late submission on probation is judged by the new tolerances" {
+  with_server(example_plant, () => {
+    put_c_on_probation()
+    _ = run_cycle(4, "50 50.2 -")
+    (pair_tolerance, pressure, expected) = each(
+      ("0.5", "50.5", "probation:1/5"),
+      ("0.5", "50.501", "excluded"),
+      ("0.1", "50.1", "probation:1/5"),
+      ("0.1", "50.2", "excluded"),
+    )
+    restart_with(tuned("0.5", pair_tolerance))
+    expect run_cycle(4, "- - {pressure}")[1].ends_with("C={expected}")
+  })
+}
+
+// The saved voter is checked as it's read, so it takes a second start to see that it still can be.
+test "a result stands, though the new tolerances would have voted otherwise" {
+  with_server(example_plant, () => {
+    (pressures, kind, config) = each(
+      ("50 50.4 50.8", "triple", tuned("0", "0")),
+      ("50 50.2 -", "pair", tuned("0", "0")),
+      ("50 55 60", "safe", tuned("5", "5")),
+    )
+    published = run_cycle(1, pressures)
+    expect published[0].starts_with("RESULT 1 {kind} ")
+    for _ in 0..2 { restart_with(config) }
+    expect operate("RESULT 1") == published
+  })
+}
+
+test "a config that differs in anything else is refused, and changes nothing" {
+  with_server(example_plant, () => {
+    before = run_cycle(1, "50 50 50")
+    send_sigterm()
+    (inlet, blowdown) = (`"inlet", "safe": "closed"`, `"blowdown", "safe": "open"`)
+    wider = tuned("1", "0.25")
+    refused = each(
+      wider.replace(`"safe": 0`, `"safe": 1`),
+      wider.replace("separator", "header"),
+      wider.replace(inlet, "?").replace(blowdown, inlet).replace("?", blowdown),
+      wider.replace(blowdown, blowdown + `}, {"name": "vent", "safe": "open"`),
+      wider.replace(`"strikes_to_exclude": 3`, `"strikes_to_exclude": 4`),
+      wider.replace(`"probation_cycles": 5`, `"probation_cycles": 4`),
+      tuned("1", "1.5"),
+    )
+    write_file("plant.json", refused)
+    ended = run_command(arguments)
+    expect ended.exit_code == 2
+    expect ended.stderr.contains(
+      if refused.contains("1.5") { "more than" } else { "another config" }
+    )
+
+    restart_after(() => write_file("plant.json", example_plant))
+    expect operate("STATUS") == before
+    expect run_cycle(2, "50 50.2 51")[0].contains("C=outvoted")
+  })
 }

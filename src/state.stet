@@ -43,11 +43,19 @@ pub State is saved_state.Stored {
   }
 }
 
-// The voter is never removed, started over or given another plant, and passes over no result.
+// The voter is never removed or started over, and passes over no result. Its plant can only be
+// retuned, in a change that does nothing else to the run.
 fn State.follows(self, before: State) -> Bool {
   now = @voter else return before.voter is none
   was = before.voter else return now.latest.cycle == 0
-  now.plant == was.plant and (now.latest == was.latest or now.latest.cycle - 1 == was.latest.cycle)
+  if now.plant == was.plant {
+    return now.latest == was.latest or now.latest.cycle - 1 == was.latest.cycle
+  }
+
+  was.plant.can_become(now.plant)
+    and now.latest == was.latest
+    and now.seats == was.seats
+    and now.trip == was.trip
 }
 
 fn State.published_since(self, before: State) -> Result? {
@@ -69,10 +77,10 @@ spec fn State.has_whole_run(self) -> Bool {
 
 pub proof fn new_store_has_whole_run() { claim State {}.has_whole_run() }
 
-// Starts a run in a new store. Returns false if the store holds the run of a different plant, whose
-// results would be misread with this one's names.
+// Starts a run in a new store, or goes on with the saved one by this config. Returns false if
+// that's the run of a different plant, whose results would be misread with this one's names.
 pub fn State.set_up(edit self, plant: Plant) -> Bool {
-  if @voter is some(existing) { return existing.plant == plant }
+  if edit @voter is some(existing) { return existing.retune(plant) }
 
   created = Voter(plant)
   @results.insert(created.latest.cycle, created.latest)

@@ -1,5 +1,6 @@
 // These tests break the store's rules on purpose, which the voter never does.
 import ./channel { Ballot, Channel }
+import ./plant { Gauge }
 import ./samples { reading, small_plant }
 
 fn publish_next(edit voter: Voter) {
@@ -66,4 +67,23 @@ test "the voter can't be removed, started over, given another plant or taken pas
     publish_next(edit voter)
     publish_next(edit voter)
   })) == rule
+}
+
+test "a change that retunes the plant can do nothing else to the run" {
+  rule = "the run goes on a cycle at a time"
+  wider = Plant {
+    ..small_plant(),
+    pressures: [Gauge { ..small_plant().pressures[0], tolerance: 3 }],
+  }
+
+  expect broken_rule(1, state => { expect state.set_up(wider) }) is none
+  expect broken_rule(1, state => {
+    expect state.set_up(wider)
+    state.edit_voter(publish_next)
+  }) == rule
+
+  expect broken_rule(1, state => {
+    expect state.set_up(wider)
+    state.edit_voter(voter => voter.remove(:a))
+  }) == rule
 }

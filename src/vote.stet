@@ -24,6 +24,9 @@ pub fn vote(plant: Plant, submitted: [Values]) -> Outcome {
   // **Two channels** give the value halfway between them, rounded down.
   claim if result.rules == :pair { is_halfway(result.values, submitted[0], submitted[1]) }
 
+  // The saved voter is held to this much, since its tolerances may have changed since the vote.
+  claim gives(plant, result.rules, submitted, result.values)
+
   // **One bad channel.** Whatever the third says, a voted answer lies between any two channels.
   claim if result.rules is not none {
     every i in 0..submitted.size {
@@ -49,6 +52,19 @@ pub fn vote(plant: Plant, submitted: [Values]) -> Outcome {
     }
     [a, b] if agree(plant, :pair, a, b) => Outcome { rules: :pair, values: vote_on_two(a, b) }
     else => Outcome { rules: none, values: plant.safe_state() }
+  }
+}
+
+// Whether these are the values that a vote by `rules` gives. That doesn't depend on the tolerances,
+// which only decide whether there's a vote.
+pub fn gives(plant: Plant, rules: Rules?, submitted: [Values], values: Values) -> Bool {
+  require submitted.all(each => plant.fits(each))
+
+  match submitted {
+    _ if rules is none => values == plant.safe_state()
+    [a, b, c] => rules == :triple and values == vote_on_three(a, b, c)
+    [a, b] => rules == :pair and values == vote_on_two(a, b)
+    else => false
   }
 }
 

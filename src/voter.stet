@@ -19,8 +19,8 @@ pub type Voter {
   pub readonly clock_stops: u64 = 0,  // The timer only asks if this has changed, so it may wrap.
   was_stopped: Bool = false,          // Whether the open cycle's clock has ever been stopped.
 }
-  // **Cycles.** Waiting ballots are for the open cycle, and a result is the vote on its own
-  // cycle's.
+  // **Cycles.** Waiting ballots are for the open cycle, and a result has the values that its own
+  // cycle's give.
   claim every seat in @seats {
     if seat.ballot is some(ballot) {
       ballot.cycle - 1 == @latest.cycle and @plant.fits(ballot.values)
@@ -28,11 +28,20 @@ pub type Voter {
   }
   claim @counted.size <= 3
   claim every ballot in @counted { ballot.cycle == @latest.cycle and @plant.fits(ballot.values) }
-  claim if @latest.is_held {
-    @latest.outcome.rules == vote.vote(@plant, @counted.map(ballot => ballot.values)).rules
-  } else {
-    @latest.outcome == vote.vote(@plant, @counted.map(ballot => ballot.values))
+  claim @latest.is_held
+    or vote.gives(
+      @plant,
+      @latest.outcome.rules,
+      @counted.map(ballot => ballot.values),
+      @latest.outcome.values,
+    )
+
+  // **Tolerances.** A result is the vote by those in force when it's published. A later change of
+  // them alters neither it nor the ballots that it was voted from.
+  claim every method {
+    if @latest == old @latest { @counted == old @counted } else { is_freshly_voted(self) }
   }
+  claim every method except [retune] { @plant == old @plant }
 
   // **Trips.** Only a latching plant trips. Every vote is then held, until a reset.
   claim if @trip is some(cycle) {
@@ -49,7 +58,6 @@ pub type Voter {
   claim every method {
     @latest == old @latest or @latest.cycle == old @latest.cycle + 1
   }
-  claim every method { @plant == old @plant }
 
   // A voted result names two channels that agreed, and a safe one sides with nobody.
   claim if @latest.outcome.rules is none {
@@ -106,6 +114,14 @@ pub fn Voter.new(plant: Plant) -> Voter {
 
   start = Result { cycle: 0, outcome: vote.vote(plant, []), verdicts: [Verdict.missing; 3] }
   Voter { plant, latest: start }
+}
+
+// Goes on with the run by another config. Returns false if that differs in more than it may.
+pub fn Voter.retune(edit self, plant: Plant) -> Bool {
+  if not @plant.can_become(plant) { return false }
+
+  @plant = plant
+  true
 }
 
 // Only one cycle takes ballots at a time.
@@ -564,6 +580,14 @@ spec fn is_truly_reported(voter: Voter, before: Seat, index: Int) -> Bool {
 // Channels are judged by the vote, even if a trip held it back.
 spec fn latest_vote(voter: Voter) -> Outcome {
   vote.vote(voter.plant, voter.counted.map(ballot => ballot.values))
+}
+
+spec fn is_freshly_voted(voter: Voter) -> Bool {
+  if voter.latest.is_held {
+    voter.latest.outcome.rules == latest_vote(voter).rules
+  } else {
+    voter.latest.outcome == latest_vote(voter)
+  }
 }
 
 spec fn agrees_with(plant: Plant, outcome: Outcome, seat: Seat) -> Bool {
