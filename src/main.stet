@@ -43,7 +43,7 @@ fn main() {
     if not database.change(rules.no_caller(), (state, _) => state.set_up(plant)) {
       fail config.exit_error(
         bad_setting,
-        "the data is from another config, so use a new folder (only tolerances may change)",
+        "the data is from another config, so use a new folder (only tolerances and latch may change)",
       )
     }
 

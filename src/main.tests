@@ -693,16 +693,6 @@ test "a RESET that races a safe result leaves the voter tripped" {
   })
 }
 
-test "a trip can't be ended by taking the latch out of the config" {
-  with_server(latching_plant, () => {
-    _ = run_cycle(1, "50 55 60")
-    send_sigterm()
-    write_file("plant.json", example_plant)
-    ended = run_command(arguments)
-    expect ended.exit_code == 2 and ended.stderr.contains("another config")
-  })
-}
-
 const without_c: List<Text> = [
   "RESULT 1 pair A=agreed B=agreed C=ignored {flowing("50.1")}",
   "STANDING A=healthy B=healthy C=out",
@@ -1029,6 +1019,50 @@ test "a result stands, though the new tolerances would have voted otherwise" {
     expect published[0].starts_with("RESULT 1 {kind} ")
     for _ in 0..2 { restart_with(config) }
     expect operate("RESULT 1") == published
+  })
+}
+
+test "switching the latch on trips nothing until the next safe result" {
+  with_server(example_plant, () => {
+    expect run_cycle(1, "50 55 60")[0].starts_with("RESULT 1 safe ")
+    restart_with(latching_plant)
+    expect operate("STATUS")[1] == "STANDING A=healthy B=healthy C=healthy"
+    expect run_cycle(2, "50 50 50")[0] == "RESULT 2 {all_agreed} {flowing("50")}"
+    expect run_cycle(3, "50 55 60")[..2] == [
+      "RESULT 3 safe A=unconfirmed B=unconfirmed C=unconfirmed {safe}",
+      "STANDING A=healthy B=healthy C=healthy tripped=3",
+    ]
+    expect run_cycle(4, "50 50 50")[0] == "RESULT 4 held A=agreed B=agreed C=agreed {safe}"
+  })
+}
+
+test "once the latch is switched off, a safe result trips nothing" {
+  with_server(latching_plant, () => {
+    _ = run_cycle(1, "50 50 50")
+    restart_with(example_plant)
+    expect run_cycle(2, "50 55 60")[..2] == [
+      "RESULT 2 safe A=unconfirmed B=unconfirmed C=unconfirmed {safe}",
+      "STANDING A=healthy B=healthy C=healthy",
+    ]
+    expect run_cycle(3, "50 50 50")[0] == "RESULT 3 {all_agreed} {flowing("50")}"
+  })
+}
+
+test "a trip can't be ended by taking the latch out of the config" {
+  with_server(latching_plant, () => {
+    _ = run_cycle(1, "50 55 60")
+    for _ in 0..2 { restart_with(example_plant) }
+    expect operate("RESET 1") == ["ERR unsafe"]
+    expect run_cycle(2, "50 55 60")[1].ends_with("tripped=1")
+    expect run_cycle(3, "50 50 50")[..2] == [
+      "RESULT 3 held A=agreed B=agreed C=agreed {safe}",
+      "STANDING A=healthy B=healthy C=healthy tripped=1",
+    ]
+
+    // That's the last trip.
+    expect operate("RESET 1")[1] == "STANDING A=healthy B=healthy C=healthy"
+    expect run_cycle(4, "50 55 60")[1] == "STANDING A=healthy B=healthy C=healthy"
+    expect run_cycle(5, "50 50 50")[0] == "RESULT 5 {all_agreed} {flowing("50")}"
   })
 }
 

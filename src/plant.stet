@@ -67,10 +67,10 @@ pub fn Plant.fits(self, values: Values) -> Bool {
   values.pressures.size == @pressures.size and values.valves.size == @valves.size
 }
 
-// Whether a run can go on with `other`, which may differ only in its tolerances.
+// Whether a run can go on with `other`, which may differ only in its tolerances and its latch.
 pub fn Plant.can_become(self, other: Plant) -> Bool { @untuned() == other.untuned() }
 
 fn Plant.untuned(self) -> Plant {
   pressures = @pressures.map(gauge => Gauge { ..gauge, tolerance: 0, pair_tolerance: 0 })
-  Plant { ..self, pressures }
+  Plant { ..self, pressures, latch: false }
 }

@@ -87,3 +87,19 @@ test "a change that retunes the plant can do nothing else to the run" {
     state.edit_voter(voter => voter.remove(:a))
   }) == rule
 }
+
+test "a change that switches the latch off can't end a trip" {
+  var before = State {}
+  expect before.set_up(Plant { ..small_plant(), latch: true })
+  before.edit_voter(voter => {
+    voter.submit(:a, Ballot { cycle: 1, values: reading(50) })
+    voter.time_out(1)
+  })
+
+  before.edit_voter(publish_next)
+  var after = copy before, tx = saved_state.fake_tx("", Moment.epoch())
+  expect after.set_up(small_plant())
+  after.edit_voter(voter => voter.reset(1))
+  saved_state.run_rules(before, after, edit tx)
+  expect tx.broken_rule is some(rule) and "{rule}" == "the run goes on a cycle at a time"
+}

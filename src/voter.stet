@@ -43,11 +43,10 @@ pub type Voter {
   }
   claim every method except [retune] { @plant == old @plant }
 
-  // **Trips.** Only a latching plant trips. Every vote is then held, until a reset.
+  // **Trips.** Only a latching plant trips. Every vote is then held until a reset, even if the
+  // latch is switched off.
   claim if @trip is some(cycle) {
-    @plant.latch
-      and 0 < cycle <= @latest.cycle
-      and (@latest.is_held or @latest.outcome.rules is none)
+    0 < cycle <= @latest.cycle and (@latest.is_held or @latest.outcome.rules is none)
   }
   claim if @latest.is_held {
     @latest.outcome.rules is not none and @latest.outcome.values == @plant.safe_state()
