@@ -30,6 +30,8 @@ pub fn mixed_setup() -> Setup {
   }
 }
 
+fn random_tolerance(edit rng: Rng) -> Int { rng.below([2, 20, 5000][rng.below(3)]) }
+
 // A plant with one to five points, which may be all pressures or all valves.
 pub fn random_setup(seed: u64, latch: Bool) -> Setup {
   var rng = random.new(seed), names: List<Text> = ["p", "p1", "p10", "open", "0"]
@@ -38,7 +40,7 @@ pub fn random_setup(seed: u64, latch: Bool) -> Setup {
   gauge_count = rng.below(point_count + 1)
   points = List.filled_by(point_count, i => {
     if i >= gauge_count { return valve(names[i], rng.below(2)) }
-    tolerance = rng.below([2, 20, 5000][rng.below(3)])
+    tolerance = random_tolerance(edit rng)
     gauge(names[i], tolerance, rng.below(tolerance + 1), rng.below(20_000) - 10_000)
   })
 
@@ -91,6 +93,33 @@ fn Bench.next_order(edit self, model: Model) -> Order {
     16..=17 => :reset(model.latest)
     else => :reset(@rng.below(model.latest + 2))
   }
+}
+
+// The config for the next start. Some of its tolerances are new, its latch may be switched if
+// there's an operator to reset it, and now and then it has some other difference too.
+pub fn Bench.next_setup(edit self, take setup: Setup) -> Setup {
+  for edit point in setup.points {
+    if point.is_valve or @rng.below(2) == 0 { continue }
+    point.tolerance = random_tolerance(edit @rng)
+    point.pair_tolerance = @rng.below(point.tolerance + 1)
+  }
+
+  if @has_operator { setup.latch = @rng.below(2) == 0 }
+
+  index = @rng.below(setup.points.size)
+  match @rng.below(24) {
+    0 => setup.points[index].name = "renamed"
+    1 => setup.points[index].safe = 1 - setup.points[index].safe
+    2 => setup.points.push(valve("added", 0))
+    3 if setup.points.size > 1 => { _ = setup.points.remove(index) }
+    4 if index > 0 and setup.points[index - 1].is_valve == setup.points[index].is_valve =>
+      setup.points.swap(index - 1, index)
+    5 => setup.strike_limit += 1
+    6 => setup.probation_length += 1
+    else => {}
+  }
+
+  setup
 }
 
 // The true values differ from point to point and from cycle to cycle, so a mix-up of either shows.

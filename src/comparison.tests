@@ -29,12 +29,25 @@ fn send(edit voter: Voter, member: Int?, line: Str) -> Text? {
   none
 }
 
-// Takes random steps in both, and returns each error or STATUS reply.
-fn compare(setup: Setup, seed: u64, has_operator: Bool, step_count: Int) -> List<Text> {
+// Takes random steps in both, and returns each error or STATUS reply. With `retune_every`, they're
+// given a new config that often.
+fn compare(
+  setup: Setup,
+  seed: u64,
+  has_operator: Bool,
+  step_count: Int,
+  retune_every: Int? = none,
+) -> List<Text> {
   var bench = Bench(seed, has_operator), model = Model(setup)
   var voter = Voter(json.decode<Plant>(setup.config()))
   var replies = List<Text>()
-  for _ in 0..step_count {
+  for done in 0..step_count {
+    if retune_every is some(period) and done % period == 0 {
+      next = bench.next_setup(model.setup)
+      expect voter.retune(json.decode<Plant>(next.config())) == model.restart_with(next)
+      expect protocol.format_reply(voter, voter.latest) == model.reply(model.latest)
+    }
+
     step = bench.next_step(model)
     refusal = match step {
       :submit(member, cycle, reading) =>
@@ -60,6 +73,23 @@ fn compare(setup: Setup, seed: u64, has_operator: Bool, step_count: Int) -> List
 test "the voter agrees with the model on any plant" (plant_seed: u64, seed: u64) {
   (has_operator, latch) = each((false, false), (true, false), (true, true))
   _ = compare(random_setup(plant_seed, latch), seed, has_operator, 300)
+}
+
+test "the voter agrees with the model as its config changes" (plant_seed: u64, seed: u64) {
+  (has_operator, period) = each((false, 7), (true, 2), (true, 25))
+  _ = compare(random_setup(plant_seed, false), seed, has_operator, 300, retune_every: period)
+}
+
+test "a long run with a changing config agrees with the model, and reaches the rare states" {
+  replies = compare(mixed_setup(), 1, has_operator: true, 20_000, retune_every: 10)
+  rare_words: List<Text> = [
+    "triple",
+    "pair",
+    "held",
+    "probation:2/",
+    "A=ignored B=ignored C=ignored",
+  ]
+  expect rare_words.filter(words => not replies.any(reply => reply.contains(words))) == []
 }
 
 test "a long run agrees with the model, and reaches the rare states" {

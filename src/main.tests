@@ -551,9 +551,25 @@ fn Trial.take_step(edit self) {
   @waiters.retain(waiter => waiter.cycle > @model.latest)
 }
 
+// Writes the config for the next start. If that's one to refuse, it's tried and then taken back.
+fn Trial.change_config(edit self) {
+  next = @bench.next_setup(@model.setup)
+  write_file("plant.json", next.config())
+  if not @model.restart_with(next) {
+    expect run_command(arguments).exit_code == 2
+    write_file("plant.json", @model.setup.config())
+  }
+}
+
 // Takes random steps in both, and cuts the power after each round of them. Returns how the voter
 // stood after each step.
-fn compare_server(setup: Setup, seed: u64, has_operator: Bool, round_count: Int) -> List<Text> {
+fn compare_server(
+  setup: Setup,
+  seed: u64,
+  has_operator: Bool,
+  round_count: Int,
+  retunes: Bool = false,
+) -> List<Text> {
   var trial = Trial { model: Model(setup), bench: Bench(seed, has_operator) }
   var statuses = List<Text>()
   for _ in 0..round_count {
@@ -563,6 +579,7 @@ fn compare_server(setup: Setup, seed: u64, has_operator: Bool, round_count: Int)
     }
 
     scenarios.power_loss()
+    if retunes { trial.change_config() }
     start([])
     trial.waiters.clear()
   }
@@ -609,6 +626,16 @@ test "the server agrees with the model through trips, removals and power failure
   with_plant(setup, () => {
     statuses = compare_server(setup, 1, has_operator: true, 20)
     for words in ["tripped=", "held", "pair", "A=out ", "A=ignored B=ignored C=ignored"] {
+      expect statuses.any(status => status.contains(words))
+    }
+  })
+}
+
+test "the server agrees with the model when each start has another config" {
+  set_time_limit(120s)
+  with_plant(mixed_setup(), () => {
+    statuses = compare_server(mixed_setup(), 1, has_operator: true, 20, retunes: true)
+    for words in ["triple", "pair", "held", "probation"] {
       expect statuses.any(status => status.contains(words))
     }
   })

@@ -117,6 +117,23 @@ pub fn Model.apply(edit self, step: Step) -> Text? {
   }
 }
 
+// Returns false if the config is refused.
+pub fn Model.restart_with(edit self, setup: Setup) -> Bool {
+  if setup.strike_limit != @setup.strike_limit
+      or setup.probation_length != @setup.probation_length
+      or setup.points.size != @setup.points.size {
+    return false
+  }
+
+  for i, new in setup.points {
+    was = @setup.points[i]
+    if new.name != was.name or new.is_valve != was.is_valve or new.safe != was.safe { return false }
+  }
+
+  @setup = setup
+  true
+}
+
 pub fn Model.is_healthy(self, index: Int) -> Bool { @members[index].status is :healthy }
 
 pub fn Model.is_excluded(self, index: Int) -> Bool { @members[index].status is :excluded }
