@@ -925,28 +925,31 @@ test "whatever fails, a command that the operator saw succeed is kept" {
 // The space that the store reserves is left out.
 const old_data = embed "../test/old-data/"
 
-test "data from before there was an operator still opens" {
+fn with_stopped_server(config: Str, scenario: fn()) {
   scenarios.run(
     main,
     autostart: false,
     settings: arguments.words().list() + [tokens_setting(clients)[..]],
-    files: [("plant.json", example_plant)],
-    () => {
-      for (name, contents) in old_data { write_file("data/{name}", contents) }
-      start([])
-      sign_in_all()
-      expect operate("STATUS") == [
-        "RESULT 2 safe A=unconfirmed B=unconfirmed C=unconfirmed {safe}",
-        "STANDING A=healthy B=healthy C=healthy",
-        "STATE 2 {safe}",
-      ]
-      expect run_cycle(3, "50 50.2 58")[0]
-        == "RESULT 3 triple A=agreed B=agreed C=outvoted {flowing("50.2")}"
-      expect operate("RESET 2") == ["ERR stale"]
-      expect operate("RESULT 1")[0]
-        == "RESULT 1 triple A=agreed B=agreed C=agreed {flowing("50.1")}"
-    },
+    files: [("plant.json", config)],
+    scenario,
   )
+}
+
+test "data from before there was an operator still opens" {
+  with_stopped_server(each(example_plant, tuned("1", "0")), () => {
+    for (name, contents) in old_data { write_file("data/{name}", contents) }
+    start([])
+    sign_in_all()
+    expect operate("STATUS") == [
+      "RESULT 2 safe A=unconfirmed B=unconfirmed C=unconfirmed {safe}",
+      "STANDING A=healthy B=healthy C=healthy",
+      "STATE 2 {safe}",
+    ]
+    expect run_cycle(3, "50 50.2 58")[0]
+      == "RESULT 3 triple A=agreed B=agreed C=outvoted {flowing("50.2")}"
+    expect operate("RESET 2") == ["ERR stale"]
+    expect operate("RESULT 1")[0] == "RESULT 1 triple A=agreed B=agreed C=agreed {flowing("50.1")}"
+  })
 }
 
 // ## Changing the config, on the example plant
@@ -1118,5 +1121,68 @@ test "a config that differs in anything else is refused, and changes nothing" {
     restart_after(() => write_file("plant.json", example_plant))
     expect operate("STATUS") == before
     expect run_cycle(2, "50 50.2 51")[0].contains("C=outvoted")
+  })
+}
+
+// The last build whose config couldn't change wrote this, with the latch on. Cycle 1 tripped it,
+// and 2 to 4 excluded C, which adopted. C still owes cycle 5, of 50 and 50.2, and A has sent 50
+// for 6.
+const tripped_data = embed "../test/tripped-data/"
+
+test "data from before the config could change goes on by a new one" {
+  with_stopped_server(tuned("1", "0.1"), () => {
+    for (name, contents) in tripped_data { write_file("data/{name}", contents) }
+    start([])
+    sign_in_all()
+    expect operate("STATUS") == [
+      "RESULT 5 held A=agreed B=agreed C=ignored {safe}",
+      "STANDING A=healthy B=healthy C=probation:0/5 tripped=1",
+      "STATE 5 {safe}",
+    ]
+    expect run_cycle(5, "- - 50.2")[1].ends_with("C=excluded tripped=1")
+    _ = operate("RESET 1")
+    expect run_cycle(6, "- 50.2 -")[..2] == [
+      "RESULT 6 safe A=unconfirmed B=unconfirmed C=ignored {safe}",
+      "STANDING A=healthy B=healthy C=excluded",
+    ]
+  })
+}
+
+test "whatever fails during a start with a new config, the next start goes by its own" {
+  set_time_limit(120s)
+  with_server(example_plant, () => {
+    before = run_cycle(1, "50 50 60")
+    send_sigterm()
+    write_file("plant.json", tuned("1", "0.25"))
+    simulate(() => start([]))
+
+    scenarios.power_loss()
+    (config, verdict) = each((tuned("0.5", "0.25"), "outvoted"), (tuned("1", "0.25"), "agreed"))
+    restart_after(() => write_file("plant.json", config))
+    expect operate("STATUS") == before
+    expect run_cycle(2, "50 50.2 51")[0].contains("C={verdict}")
+  })
+}
+
+test "on a full disk, the voter starts with the same config, but not with one that it can't save" {
+  with_server(example_plant, () => {
+    before = run_cycle(1, "50 50 60")
+    restart_after(() => {
+      send_sigterm()
+      scenarios.set_disk_fault(:full)
+    })
+
+    expect operate("STATUS") == before
+    send_sigterm()
+    write_file("plant.json", tuned("1", "0.25"))
+    expect run_command(arguments).exit_code == 1
+  })
+}
+
+test "a second voter can't give new tolerances to one that's running" {
+  with_server(example_plant, () => {
+    write_file("plant.json", tuned("1", "0.25"))
+    expect run_command(arguments).exit_code == 3
+    expect run_cycle(1, "50 50.2 51")[0].contains("C=outvoted")
   })
 }

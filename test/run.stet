@@ -1,6 +1,7 @@
 // Runs the built voter on real sockets with the largest plants that it takes: three controllers go
 // through a drift, an exclusion and a probation, and the results have to outlast a kill, as do a
-// trip and a removal. It also runs out of connections, which a simulated voter never does.
+// trip and a removal, and a change of config. It also runs out of connections, which a simulated
+// voter never does.
 //
 // This starts in an empty folder, with the program's path in PROGRAM and a free port in PORT.
 import exec
@@ -21,7 +22,8 @@ fn token(name: Str) -> Text { "the-secret-token-of-{name}" }
 
 // The pressures come first, and the rest of the points are valves. No two pressures have the same
 // tolerances, safe value or readings, so a mix-up between points changes some reply.
-data Plant { pressure_count: Int, latch: Bool = false }
+// `slack` is added to each of the tolerances.
+data Plant { pressure_count: Int, latch: Bool = false, slack: Int = 0 }
 
 // Names and pressures are both as long as they can be.
 fn name_of(point: Int) -> Text { "p{point.zero_pad(31)}" }
@@ -77,8 +79,8 @@ fn Plant.write_config(self) {
       return "\{\"name\": \"{name_of(point)}\", \"safe\": \"{safe}\"}"
     }
 
-    "\{\"name\": \"{name_of(point)}\", \"safe\": {safe}, \"tolerance\": {tolerance(point)}, "
-      + "\"pair_tolerance\": {pair_tolerance(point)}}"
+    "\{\"name\": \"{name_of(point)}\", \"safe\": {safe}, \"tolerance\": {tolerance(point) + @slack}, "
+      + "\"pair_tolerance\": {pair_tolerance(point) + @slack}}"
   })
 
   (gauges, valves) = (points[..@pressure_count].join(","), points[@pressure_count..].join(","))
@@ -224,6 +226,30 @@ fn run_with_operator(port: net.Port) {
   _ = exec.stop(second_run, :kill, 10s)
 }
 
+// C's drift is just enough to be outvoted, and so is within tolerances that are 1 wider. With those
+// that are 1 narrower, A and B don't agree by themselves.
+fn run_with_changes(port: net.Port) {
+  plant = Plant { pressure_count: point_count }
+  safe_state = words(point => plant.safe_value(point)).join(" ")
+  for cycle in 1..=13 {
+    slack = if cycle == 12 { 1 } else if cycle == 13 { -1 } else { 0 }
+    Plant { ..plant, slack, latch: cycle % 2 == 1 }.write_config()
+    voter = start_voter(port, "data-changes")
+    var controllers = channels.map(channel => sign_in(port, channel))
+    var expected = plant.expected_result(cycle)
+    if cycle == 12 { expected = expected.replace("outvoted", "agreed") }
+    if cycle == 13 {
+      _ = sign_in(port, operator).ask("REMOVE C")
+      expected = "RESULT 13 safe A=unconfirmed B=unconfirmed C=ignored {safe_state}"
+    }
+
+    expect_cycle(plant, edit controllers, cycle, expected)
+    is_tripped = controllers[0].ask("STATUS")[1].contains("tripped=")
+    if is_tripped != (cycle == 13) { panic("cycle {cycle} left the wrong trip") }
+    _ = exec.stop(voter, :kill, 10s)
+  }
+}
+
 // Signs in again and again until the voter is full, and returns the connections, still open.
 fn take_connections(port: net.Port, name: Str) -> List<Client> {
   var taken = List<Client>()
@@ -281,6 +307,7 @@ fn main() {
   run(Plant { pressure_count: point_count }, port)  // This one has the longest lines.
   run(Plant { pressure_count: 600 }, port)
   run_with_operator(port)
+  run_with_changes(port)
   for file_limit in [usual_file_limit, 256] {
     for channel in channels {
       run_with_crowd(Plant { pressure_count: 0 }, port, channel, file_limit)

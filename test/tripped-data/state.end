@@ -1,0 +1,2 @@
+
+1016569726 8715 27 2 4038
