@@ -16,6 +16,7 @@ import ./plant { Plant }
 import ./state { database }
 import ./talk
 import ./timer
+import ./voter { Voter }
 
 data Options {
   listen: net.Address,     // where the controllers connect
@@ -61,6 +62,9 @@ fn read_tokens() -> config.Tokens {
 }
 
 fn serve(address: net.Address, tokens: config.Tokens, timeout: Duration) {
+  // No request or timeout changes the config that the voter started with.
+  claim never uses Voter.retune
+
   has_listened = listener.serve(
     address.host,
     address.port,

@@ -68,9 +68,24 @@ pub fn Plant.fits(self, values: Values) -> Bool {
 }
 
 // Whether a run can go on with `other`, which may differ only in its tolerances and its latch.
-pub fn Plant.can_become(self, other: Plant) -> Bool { @untuned() == other.untuned() }
+pub fn Plant.can_become(self, other: Plant) -> Bool {
+  claim result == differ_only_in_tuning(self, other)
+
+  @untuned() == other.untuned()
+}
 
 fn Plant.untuned(self) -> Plant {
   pressures = @pressures.map(gauge => Gauge { ..gauge, tolerance: 0, pair_tolerance: 0 })
   Plant { ..self, pressures, latch: false }
+}
+
+// The points have the same names, order and safe values, and both limits are the same.
+pub spec fn differ_only_in_tuning(a: Plant, b: Plant) -> Bool {
+  a.strikes_to_exclude == b.strikes_to_exclude
+    and a.probation_cycles == b.probation_cycles
+    and a.valves == b.valves
+    and a.pressures.size == b.pressures.size
+    and every i, gauge in a.pressures {
+      gauge.name == b.pressures[i].name and gauge.safe == b.pressures[i].safe
+    }
 }

@@ -3,7 +3,7 @@ import server/rules
 import server/saved_state
 import server/store
 import ./channel { Cycle }
-import ./plant { Plant }
+import ./plant { Plant, differ_only_in_tuning }
 import ./voter { Result, Voter }
 
 pub type State {
@@ -80,6 +80,10 @@ pub proof fn new_store_has_whole_run() { claim State {}.has_whole_run() }
 // Starts a run in a new store, or goes on with the saved one by this config. Returns false if
 // that's the run of a different plant, whose results would be misread with this one's names.
 pub fn State.set_up(edit self, plant: Plant) -> Bool {
+  claim if result { @voter?.plant == plant } else { identical(self, old self) }
+  claim result
+    == if old @voter is some(was) { differ_only_in_tuning(was.plant, plant) } else { true }
+
   if edit @voter is some(existing) { return existing.retune(plant) }
 
   created = Voter(plant)

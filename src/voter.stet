@@ -1,7 +1,7 @@
 // The voter's state from one cycle to the next. Nothing here waits or reads a clock.
 import server/store
 import ./channel { Ballot, Channel, Cycle, next_cycle }
-import ./plant { Plant, Values }
+import ./plant { Plant, Values, differ_only_in_tuning }
 import ./refusal { Refusal }
 import ./seat { Seat, Tally }
 import ./standing { Standing, Verdict }
@@ -117,6 +117,13 @@ pub fn Voter.new(plant: Plant) -> Voter {
 
 // Goes on with the run by another config. Returns false if that differs in more than it may.
 pub fn Voter.retune(edit self, plant: Plant) -> Bool {
+  claim never panics
+  claim result == differ_only_in_tuning(old @plant, plant)
+  claim @plant == if result { plant } else { old @plant }
+
+  // It moves no standing, ballot or clock, and neither starts a trip nor ends one.
+  claim identical(self, Voter { ..old self, plant: @plant })
+
   if not @plant.can_become(plant) { return false }
 
   @plant = plant
