@@ -8,8 +8,13 @@ A TCP server for bench-testing three redundant controllers, on channels A, B and
 
 - **TOKENS** has each channel's secret, and may have one named `operator`. A token with any other name may only read. Nothing is encrypted, so keep the voter on the bench's own network.
 - **--config** describes the plant, as [plant.json](plant.json) does: up to 1,000 pressures and valves, each with its safe value, and how long exclusion and probation take. It may also say `"latch": true` (see Trips).
-- **--data** is a folder that keeps every result, the channels' standings and any trip across restarts. It belongs to one config, including its `latch`. For a fresh run, use a new folder.
+- **--data** is a folder that keeps every result, the channels' standings and any trip across restarts. It belongs to one plant, whose tolerances and `latch` may change (see below). For a fresh run, use a new folder.
 - **--timeout** is how long a cycle waits after its first healthy submission or, with no healthy channel, its first on probation. Make it longer than the controllers' period, so that one which runs early can't make the others late.
+
+### Changing the config
+At any start, you may switch `latch` on or off, and raise or lower any pressure's `tolerance` and `pair_tolerance`. The run goes on from the same cycle, with its standings and the open cycle's submissions. Whatever is voted or judged from then on goes by the new settings, including the open cycle and a late submission on probation. Switching the latch on trips nothing by itself, and **switching it off doesn't end a trip,** which still takes a RESET.
+
+With any other difference, the voter exits with 2 and leaves the run as it was. That means a point that's added, dropped, renamed or moved, a safe value, `strikes_to_exclude` or `probation_cycles`.
 
 ## The protocol
 A request is one line, of up to 64 KB. The first has to be HELLO.
@@ -79,23 +84,25 @@ Two channels *agree* if all of their valves match and all of their pressures are
 [NOTES.md](NOTES.md) has the finer points, and the questions that are still open.
 
 ## What's proved
-**The voter's decisions,** for any plant and any order of requests and timeouts, until the cycle numbers run out (see below).
+**The voter's decisions,** for any plant and any order of requests, timeouts and changes of config, until the cycle numbers run out (see below).
 - A result is the vote on that cycle's values from the channels that were healthy, and no others, unless it's held. It's published exactly when a SUBMIT or a REMOVE leaves none of them to wait for, or at a timeout while one of them has values in. With none healthy, the same goes for those on probation, and it takes two to publish before the timeout.
-- The vote follows the table above. It's the safe state whenever no two healthy channels agree.
+- The vote follows the table above, by the tolerances that the voter has when it publishes the cycle. It's the safe state whenever no two healthy channels agree.
 - A voted pressure lies between those of any two channels that were counted, and a voted valve is never against two of them.
 - The word that a result gives each channel is true of what it did in that cycle. A voted result has at least two that `agreed`, and a safe one has none that `agreed` or was `outvoted`. Words and strikes go by the vote, even if it's held.
 - A channel gets a strike exactly when it's outvoted or is the only one missing. It loses just one when it agrees with a voted result, keeps them all otherwise, and is excluded exactly when they reach the limit. So it can't stay healthy once it has been outvoted `strikes_to_exclude` times more than it has agreed.
 - Two healthy channels that agree with each other by the cycle's rules are never outvoted, and only REMOVE can leave no channel healthy.
 - A submission from a channel that's excluded or out changes nothing. While any channel is healthy, one on probation can change only its own standing and its own waiting values.
-- A probation starts only by adopting exactly the latest result. Each clean cycle advances it by one, and the channel is back, with no strikes, after exactly `probation_cycles` of them. It's excluded again exactly when it disagrees with a healthy channel, isn't vouched for while none is healthy, skips a cycle, or hasn't submitted by the cycle's timeout or the next result, or when the last healthy channel is removed. A clean cycle's values are within `pair_tolerance` of the result, if that's `triple` or `pair`.
-- The voter trips exactly when a latching plant gets a safe result after cycle 0. Every result then has the safe values, and the trip keeps its number, until a RESET names it while the latest result is held. No result is held without a trip.
+- A probation starts only by adopting exactly the latest result. Each clean cycle advances it by one, and the channel is back, with no strikes, after exactly `probation_cycles` of them. It's excluded again exactly when it disagrees with a healthy channel, isn't vouched for while none is healthy, skips a cycle, or hasn't submitted by the cycle's timeout or the next result, or when the last healthy channel is removed. When a cycle is judged clean, its values are within `pair_tolerance` of the result, if that's `triple` or `pair`.
+- The voter trips exactly when a safe result after cycle 0 is published with the latch on. Every result then has the safe values, and the trip keeps its number, even with the latch off, until a RESET names it while the latest result is held. No result is held without a trip.
 - REMOVE withdraws the channel's values, and it stays out until RESTORE, which only makes it excluded. So it's counted again only after a whole probation.
 - RESET and RESTORE publish nothing. A result that REMOVE publishes is the safe state unless the other two channels are healthy and agree.
 - The voter refuses a SUBMIT, an ADOPT or a RESET only for the reasons above, and then changes nothing.
+- It takes a new config exactly when that differs only in tolerances or `latch`. That changes no standing, submission, result or trip, and a config that it refuses changes nothing. No request or timeout gives it a new config.
 
 **What's saved,** for every change to the store. These are also checked on every write.
 - Each cycle's result is saved under its own number, as the voter published it, in the change that publishes it. No other result is saved, and none is edited or removed.
-- The saved voter is never removed or given another plant, and never goes back a cycle or passes over one.
+- The saved voter is never removed, and never goes back a cycle or passes over one.
+- Its config changes only in tolerances and `latch`, and never in a change that publishes a result or alters a standing, a submission or a trip.
 
 **Requests and replies.**
 - A request that's accepted is read as it was written: its command, its cycle or channel, and for each point the value after that point's name.
@@ -109,11 +116,12 @@ Two channels *agree* if all of their valves match and all of their pressures are
 - **At time.** They say which cycle's clock is running, what stops it, and what its timeout does, but not when that comes.
 
 ## What's only tested
-Random runs compare the voter with a plain model, on plants with different points, tolerances and limits, with and without a latch and an operator, from the text of the config and the requests to the text of the replies. Shorter ones do so with the whole server, through timeouts and power failures. Those runs, and tests of single cases, are all that cover these:
+Random runs compare the voter with a plain model, on plants with different points, tolerances and limits, with and without a latch, an operator and changes of config, from the text of the config and the requests to the text of the replies. Shorter ones do so with the whole server, through timeouts and power failures. Those runs, and tests of single cases, are all that cover these:
 - Reading the config and the token in HELLO, that a well-formed request is accepted, which word an error has, and how a standing (with its numbers), a trip or the kind of vote is written.
+- That each start gives the saved voter the config in the file before it serves anyone, and that an invalid config exits with 2 and leaves the run alone.
 - That the server applies each request to the saved voter, and replies with the result that was asked for.
 - That no token is sent, logged or saved, and that no reply depends on another client's token.
 - That other clients can't use up a channel's or the operator's connections.
 - When the timeout fires, that one which has stopped starts afresh, and what happens when clients race with it or with each other.
-- That results, standings and trips survive crashes, power failures and a bad disk. That's simulated, apart from a real kill with each of three plants of 1,000 points.
-- That data from before there was an operator still opens.
+- That results, standings and trips survive crashes, power failures and a bad disk. That's simulated, apart from real kills with plants of 1,000 points.
+- That data from before there was an operator, or before the config could change, still opens.
