@@ -16,6 +16,8 @@ At any start, you may switch `latch` on or off, and raise or lower any pressure'
 
 With any other difference, the voter exits with 2 and leaves the run as it was. That means a point that's added, dropped, renamed or moved, a safe value, `strikes_to_exclude` or `probation_cycles`.
 
+A build from before this was allowed may refuse a folder whose config has changed, so copy the folder first if you may go back to one.
+
 ## The protocol
 A request is one line, of up to 64 KB. The first has to be HELLO.
 
