@@ -87,19 +87,21 @@ Two channels *agree* if all of their valves match and all of their pressures are
 
 ## What's proved
 **The voter's decisions,** for any plant and any order of requests, timeouts and changes of config, until the cycle numbers run out (see below).
-- A result is the vote on that cycle's values from the channels that were healthy, and no others, unless it's held. It's published exactly when a SUBMIT or a REMOVE leaves none of them to wait for, or at a timeout while one of them has values in. With none healthy, the same goes for those on probation, and it takes two to publish before the timeout.
+- A result is the vote on that cycle's values from the channels that were healthy, and no others, unless it's held.
+- A cycle is published exactly when a SUBMIT or a REMOVE leaves no healthy channel to wait for, or at its timeout if one has submitted. With none healthy, it waits for those on probation instead, needs two of them to end before the timeout, and is always `safe`.
 - The vote follows the table above, by the tolerances that the voter has when it publishes the cycle. It's the safe state whenever no two healthy channels agree.
 - A voted pressure lies between those of any two channels that were counted, and a voted valve is never against two of them.
 - The word that a result gives each channel is true of what it did in that cycle. A voted result has at least two that `agreed`, and a safe one has none that `agreed` or was `outvoted`. Words and strikes go by the vote, even if it's held.
 - A channel gets a strike exactly when it's outvoted or is the only one missing. It loses just one when it agrees with a voted result, keeps them all otherwise, and is excluded exactly when they reach the limit. So it can't stay healthy once it has been outvoted `strikes_to_exclude` times more than it has agreed.
 - Two healthy channels that agree with each other by the cycle's rules are never outvoted, and only REMOVE can leave no channel healthy.
 - A submission from a channel that's excluded or out changes nothing. While any channel is healthy, one on probation can change only its own standing and its own waiting values.
-- A probation starts only by adopting exactly the latest result. Each clean cycle advances it by one, and the channel is back, with no strikes, after exactly `probation_cycles` of them. It's excluded again exactly when it disagrees with a healthy channel, isn't vouched for while none is healthy, skips a cycle, or hasn't submitted by the cycle's timeout or the next result, or when the last healthy channel is removed. When a cycle is judged clean, its values are within `pair_tolerance` of the result, if that's `triple` or `pair`.
+- A probation starts only by adopting exactly the latest result. Each clean cycle advances it by one, and the channel is back, with no strikes, after exactly `probation_cycles` of them. Values that are judged clean are within `pair_tolerance` of the result, if that's `triple` or `pair`.
+- A probation fails exactly when the channel disagrees with a healthy one, isn't vouched for while none is healthy, skips a cycle or is too late, or when the last healthy channel is removed. Too late means after the cycle's timeout or, if the next cycle has begun by then, after that one's result. With none healthy, it means after the cycle's own result.
 - The voter trips exactly when a safe result after cycle 0 is published with the latch on. Every result then has the safe values, and the trip keeps its number, even with the latch off, until a RESET names it while the latest result is held. No result is held without a trip.
 - REMOVE withdraws the channel's values, and it stays out until RESTORE, which only makes it excluded. So it's counted again only after a whole probation.
 - RESET and RESTORE publish nothing. A result that REMOVE publishes is the safe state unless the other two channels are healthy and agree.
 - The voter refuses a SUBMIT, an ADOPT or a RESET only for the reasons above, and then changes nothing.
-- It takes a new config exactly when that differs only in tolerances or `latch`. That changes no standing, submission, result or trip, and a config that it refuses changes nothing. No request or timeout gives it a new config.
+- It accepts a valid config exactly when nothing but tolerances or `latch` has changed. Accepting one changes no standing, submission, result or trip, and refusing one changes nothing. No request or timeout gives it a new config.
 
 **What's saved,** for every change to the store. These are also checked on every write.
 - Each cycle's result is saved under its own number, as the voter published it, in the change that publishes it. No other result is saved, and none is edited or removed.
@@ -109,12 +111,13 @@ Two channels *agree* if all of their valves match and all of their pressures are
 **Requests and replies.**
 - A request that's accepted is read as it was written: its command, its cycle or channel, and for each point the value after that point's name.
 - In a reply, each channel's letter is followed by its own word and its own standing, and each point's name by its own value.
-- A SUBMIT or an ADOPT reaches the voter unaltered, and only for the channel that the client's token names. RESET, REMOVE and RESTORE reach it unaltered, and only from the operator. An observer changes nothing, and no request can force a timeout.
-- Until a client has signed in, its request gets no reply but `ERR denied`. `ERR long` and `ERR full` are sent from outside that proof.
+- No request is altered on its way to the voter. A SUBMIT or an ADOPT can act only for the channel that the client's token names, and only the operator can RESET, REMOVE or RESTORE. An observer changes nothing, and no request can force a timeout.
+- Until a client has signed in, its request gets no reply but `ERR denied`. The proof leaves out the `ERR long` or `ERR full` that may be sent as a connection closes.
 
 ### Where the proofs stop
 - **At the last cycle number, 2^63-1.** A step that would have to count past it panics. That's proved to be the only way that the voter's decisions can panic. The code around them isn't proved not to.
 - **At the libraries.** The proofs assume that the store keeps what it's given, and that the check of a token names its true owner. They use the library's reading and writing of a decimal, and don't prove it.
+- **At damage to the data folder.** If the voter was killed and its log is then cut short, as by an unfinished copy, it can start at an earlier cycle without warning, and vote the lost ones again. After a clean shutdown, it refuses a log that has lost results.
 - **At time.** They say which cycle's clock is running, what stops it, and what its timeout does, but not when that comes.
 
 ## What's only tested
