@@ -1,5 +1,41 @@
 # Reviews
 
+## 2027-01-07, at 76f6b8b (second review)
+**One bug found.** The cases use plant.json and a timeout of 1 s, unless they say otherwise.
+
+### Bug: clients that were refused, but keep sending, lock out a channel and the operator
+**Input.** Start the voter with `ulimit -n 1024` (soft and hard), which gives it room for 448 connections. A, B and C vote cycle 1, and A disconnects. Another client opens 500 connections, and sends `HELLO` with an observer's token on each. It then sends `STATUS` on each every 50 ms, ignores the replies, and opens a connection again when a send fails. B and C go on submitting 50. A tries to sign in every 0.1 s, so as to submit 50 too.
+
+**The right answer.** A signs in, and cycles 2 to 4 are `triple`. The operator can sign in as well. NOTES.md's rule 7 says that no other client can use up the connections that a channel or the operator needs, and the observers may have only 32.
+
+**What it did.** A's HELLO got `ERR full` in 47 of 48 tries over 18 s, and the operator's in 32 of 33, though neither held a connection. Cycle 4 was `pair A=missing B=agreed C=agreed`, with `STANDING A=excluded B=healthy C=healthy`.
+
+**How far it goes.**
+- It needs no token. A wrong one in HELLO gave the same result, and so did sending every 100 ms.
+- A higher file limit only raises the number needed. A was also excluded by 2,100 connections at a limit of 4,096, and by 10,500 at 20,000.
+- It takes a hostile or runaway client. At 250 ms between sends, only 3 of A's 70 tries failed. With 400 connections, or with 1,100 that were silent or never finished their HELLO, none did.
+- Connections that were already signed in carried on, and A could sign in once the crowd stopped.
+
+The `ERR full` is logged as the listener's own limit. It's counted as a bug, and not just the library's way of holding off callers, because rule 7 promises otherwise and a sound channel is excluded.
+
+### What else was tried, on the built voter
+None of it gave a wrong answer.
+- 60 random runs of 300 steps against a new model, this time with real timeouts. They had about 570 timeouts, 330 late probations, 520 cycles with no healthy channel, and 360 restarts with changes of config.
+- 480,000 cycles with eight kills. A restart took under 0.3 s, memory stayed under 30 MB, and 20,000 results were read back unchanged.
+- That run's table files cut, swapped or missing, and its log missing: it refused to start. With one bit of a table flipped it started, gave `ERR down` for the damaged result, and logged that writes would stop. 40 copies of a busy voter's folder all opened whole.
+- Real disk faults: failed writes, failed syncs, and syncs of up to 7 s. No result that a client had seen changed.
+- Floods from an observer and a removed channel, with timeouts down to 50 ms and B submitting near the end of each. No vote was lost.
+- A wait of 100 s for a result, extreme timeouts, lines at the 64 KB limit, CRLF, a half-closed connection, odd TOKENS and `--data` paths, SIGINT and SIGHUP.
+
+### For the owner to decide
+Each of these was seen, and NOTES.md allows it. They add to the first review's nine.
+
+1. **The timeout keeps running while the voter's disk is down, so sending again may not help.** A submits, every write fails for 0.3 to 4 s, and B and C send again 0.2 s after each `ERR down`. In 12 of 60 runs a channel was still `missing`, which cost a strike or, with the latch on, tripped the voter. With 20 ms between tries it was 2 of 60.
+2. **One missed cycle can trip a plant whose channels all agree.** With the latch on, 50, 50.4 and 50.2 are `triple`, and all `agreed`. If C misses the next cycle, the same 50 and 50.4 are `safe` with `tripped=2`, since two are held to `pair_tolerance`.
+3. **A controller that takes longer than a cycle to load the state can never rejoin.** With A and B cycling about every 10 ms, and 15 ms between C's STATUS and its ADOPT, all 200 tries were refused.
+4. **An impatient controller can lock itself out.** With `--timeout 10s`, A gives up on its SUBMIT after 0.1 s, closes, and tries on a new connection. The 33rd gets `ERR full`, though it has none open. Its first SUBMIT still counts.
+5. **A channel that has just been removed can still fail another's probation.** A sends 50 and B sends 90, and the operator removes B. C, on probation, then sends 50 for that cycle, in time, and is excluded.
+
 ## 2027-01-07, at 10a3da3
 **No bug found.**
 
