@@ -1,8 +1,7 @@
 # Notes
 
 ## Open questions
-The ticket on changing the config left this open, so it was decided here. It's the owner's to overrule.
-- **What happens if the latch is switched off during a trip?** The voter starts, and the trip stays in force until the operator resets it, as rule 8 requires. Only later trips are prevented. So a bench with no operator's token has to add one to get out of that trip.
+None.
 
 ## Rules that must always hold
 1. Values from different cycles are never voted together.
@@ -20,6 +19,7 @@ The ticket on changing the config left this open, so it was decided here. It's t
 13. A config that's refused changes nothing in the run.
 
 ## Other rules that a user would notice
+- Switching the latch off during a trip is accepted, and prevents only later trips. That trip stays until RESET, so a bench with no operator's token has to add one to get out of it.
 - The state that a returning controller adopts is the latest published result: its cycle number, pressures and valve positions. The voter never sees a controller's inner state, such as an integrator. After a `held` result that's the safe values, even once the trip has been reset.
 - Two channels have to agree on everything. If no two agree on every pressure and every valve, the whole answer is the safe state, and not just the points in dispute.
 - When the last two healthy channels disagree, neither is excluded, and the answer is the safe state for as long as it lasts. Switching the bad one off gets it excluded, or the operator can remove it.
