@@ -9,16 +9,10 @@ import io
 import net
 import settings
 import tasks
-import server/listener
+import ./harness { Client, channels, observers, operator, sign_in, start_voter, take_connections }
 
 const point_count = 1_000
 const last_cycle = 60
-const usual_file_limit = 1_024
-const channels: List<Text> = ["A", "B", "C"]
-const operator: Text = "operator"
-const observers: List<Text> = List.filled_by(20, i => "observer-{i}")
-
-fn token(name: Str) -> Text { "the-secret-token-of-{name}" }
 
 // The pressures come first, and the rest of the points are valves. No two pressures have the same
 // tolerances, safe value or readings, so a mix-up between points changes some reply.
@@ -87,62 +81,6 @@ fn Plant.write_config(self) {
   limits = `"strikes_to_exclude": 3, "probation_cycles": 5`
   latch = if @latch { `, "latch": true` } else { "" }
   io.save("plant.json", "\{\"pressures\": [{gauges}], \"valves\": [{valves}], {limits}{latch}}")
-}
-
-fn start_voter(port: net.Port, data: Str, file_limit: Int = usual_file_limit) -> exec.Child {
-  program = Env.get("PROGRAM") else panic("PROGRAM isn't set")
-
-  // The timeout is long so that a busy machine can't make a controller late.
-  arguments: List<Text> = [
-    "--listen",
-    "127.0.0.1:{port}",
-    "--config",
-    "plant.json",
-    "--data",
-    data,
-    "--timeout",
-    "60s",
-  ]
-  tokens = (channels + [operator] + observers).map(name => "{name}:{token(name)}").join(",")
-  options = exec.Start {
-    output: :pipe,
-    error: :inherit,
-    limits: [exec.ResourceLimit { resource: :files, soft: file_limit, hard: file_limit }],
-    settings: [exec.any_env("TOKENS", tokens)],
-  }
-
-  :started(voter) =
-    exec.start(exec.any_program(program, arguments), options) else panic("the voter didn't start")
-  if Exec.stream(voter, :output)?.next() is none { panic("the voter didn't start") }
-  voter
-}
-
-// The connection only refers to the socket, which closes when it's dropped.
-type Client { socket: net.Conn, connection: listener.Connection }
-
-// Returns the reply's three lines.
-fn Client.ask(edit self, request: Str) -> List<Text> {
-  @connection.send("{request}\n")
-  var lines = List<Text>()
-  for _ in 0..3 {
-    line = @connection.read_line(1 << 20).utf8_lossy()
-    if line.starts_with("ERR") { panic("the voter said {line}") }
-    lines.push(line)
-  }
-
-  lines
-}
-
-fn connect(port: net.Port) -> Client {
-  socket = net.connect("127.0.0.1", port)
-  connection = listener.wrap_outgoing(socket.id(), 60s)
-  Client { socket, connection }
-}
-
-fn sign_in(port: net.Port, channel: Str) -> Client {
-  var client = connect(port)
-  _ = client.ask("HELLO {token(channel)}")
-  client
 }
 
 // After its drift, C adopts the state of cycle 20, and so is on probation in 21 to 25.
@@ -250,17 +188,6 @@ fn run_with_changes(port: net.Port) {
   }
 }
 
-// Signs in again and again until the voter is full, and returns the connections, still open.
-fn take_connections(port: net.Port, name: Str) -> List<Client> {
-  var taken = List<Client>()
-  loop {
-    var client = connect(port)
-    client.connection.send("HELLO {token(name)}\n")
-    if client.connection.read_line(1 << 20) == "ERR full" { return taken }
-    taken.push(client)
-  }
-}
-
 // C is excluded and then leaks connections. B still has to be able to reconnect and vote.
 fn run_with_leak(plant: Plant, port: net.Port) {
   plant.write_config()
@@ -308,7 +235,7 @@ fn main() {
   run(Plant { pressure_count: 600 }, port)
   run_with_operator(port)
   run_with_changes(port)
-  for file_limit in [usual_file_limit, 256] {
+  for file_limit in [harness.usual_file_limit, 256] {
     for channel in channels {
       run_with_crowd(Plant { pressure_count: 0 }, port, channel, file_limit)
     }
