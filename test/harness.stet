@@ -3,6 +3,7 @@ import exec
 import net
 import server/listener
 
+pub const example_plant: Str = embed "../plant.json"
 pub const usual_file_limit = 1_024
 pub const channels: List<Text> = ["A", "B", "C"]
 pub const operator: Text = "operator"
@@ -52,6 +53,20 @@ pub fn Client.ask(edit self, request: Str) -> List<Text> {
   }
 
   lines
+}
+
+// Sends HELLO, and returns false if the voter is full.
+pub fn Client.is_admitted(edit self, name: Str) -> Bool {
+  {
+    @connection.send("HELLO {token(name)}\n")
+    first = @connection.read_line(1 << 20).utf8_lossy()
+    if first == "ERR full" { return false }
+    if first.starts_with("ERR") { panic("the voter said {first}") }
+    for _ in 0..2 { _ = @connection.read_line(1 << 20) }
+    true
+  } catch :aborted {
+    false  // In a crowd, the error line may be lost.
+  }
 }
 
 pub fn connect(port: net.Port) -> Client {
