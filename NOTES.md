@@ -10,7 +10,7 @@ None.
 4. Without two healthy channels in agreement, the answer is the configured safe state.
 5. One channel can't pull a voted pressure outside what the other two said, or move a valve against them.
 6. A healthy channel that keeps being outvoted, or being the only one missing, is excluded. One that agrees, in time, never is. One that's wrong or missing only every other cycle can stay healthy, since each good cycle takes its strike off again, unless `strikes_to_exclude` is 1.
-7. No other client can use up the connections that a channel or the operator needs.
+7. No other client can use up the connections that a channel or the operator needs, even one that has been refused and goes on sending. README.md gives the limit on new connections that have yet to say who they are.
 8. Once tripped, every result is the safe state until the operator resets that very trip, even if the latch is switched off.
 9. A removed channel's values count in no later result until it's restored and has completed a whole probation.
 10. No operator's command changes a published result, or gets anything but the safe state without two healthy channels in agreement.
@@ -46,6 +46,7 @@ None.
 - A pressure with any digit but 0 after its third decimal place is refused, and never rounded.
 - No cycle times out during a shutdown. After a restart, the open cycle keeps its submissions and gets a whole timeout again.
 - Each channel and the operator may have 32 connections at once, and the observers 32 between them. That drops to a sixth of what the process has room for, if that's less. A HELLO beyond it gets `ERR full`, and those that are open carry on.
+- A connection that's refused stays open for the client to read its error, until it has been silent for 2 s, and for 8 s at most. Only 32 may do so at once, or a twelfth of what the process has room for if that's less. The rest are closed as soon as the line is sent.
 - A connection that has signed in is never closed for being idle. One whose SUBMIT is waiting counts until that has its reply, even if the client has gone.
 - A result doesn't record the tolerances that it was voted by, and isn't voted again when they change.
 - Results are never removed, so the data folder grows with the run.

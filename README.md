@@ -64,6 +64,15 @@ An error is one line, `ERR word`. **A controller that gets no result should go t
 | `down` | The disk failed, so the request may or may not have taken effect |
 | `denied`, `unknown`, `long`, `full` | A bad sign-in, no such command, too long a line or too many connections (a channel or the operator may have 32). The connection is closed |
 
+### Crowds
+A client that has been refused can't keep a channel or the operator out, whatever it goes on sending. It gets its error line even if it has sent more requests behind the refused one, but it may lose that line in a crowd of more than 32.
+
+**The limit is on new connections,** since a controller's can't be told from the rest until its HELLO is read. A controller may get `ERR full`, or have to wait, in either of these cases. It should try again, and is best kept connected.
+- More are waiting to be heard at once than the voter has room for. With a limit of 1,024 open files it has room for 448, of which at least 256 are for them. A higher limit (`ulimit -Hn`) gives more.
+- They come faster than it can refuse them. On a four-core test machine, it kept up with 15,000 a second, or about 3,000 if each began with too long a line. Beyond that, signing in took up to a second, and now and then failed.
+
+Wrong tokens from a public address also hold up any token of under 16 bytes from that address, so use tokens as long as those above.
+
 ## The rules
 Two channels *agree* if all of their valves match and all of their pressures are within tolerance. A cycle is published as soon as every healthy channel has submitted, or else at the timeout.
 
@@ -112,7 +121,7 @@ Two channels *agree* if all of their valves match and all of their pressures are
 - A request that's accepted is read as it was written: its command, its cycle or channel, and for each point the value after that point's name.
 - In a reply, each channel's letter is followed by its own word and its own standing, and each point's name by its own value.
 - No request is altered on its way to the voter. A SUBMIT or an ADOPT can act only for the channel that the client's token names, and only the operator can RESET, REMOVE or RESTORE. An observer changes nothing, and no request can force a timeout.
-- Until a client has signed in, its request gets no reply but `ERR denied`. The proof leaves out the `ERR long` or `ERR full` that may be sent as a connection closes.
+- Until a client has signed in, its request gets no reply but `ERR denied` or `ERR long`. The proof leaves out the `ERR full` that's sent when the voter has no room at all.
 
 ### Where the proofs stop
 - **At the last cycle number, 2^63-1.** A step that would have to count past it panics. That's proved to be the only way that the voter's decisions can panic. The code around them isn't proved not to.
@@ -126,7 +135,7 @@ Random runs compare the voter with a plain model, on plants with different point
 - That each start gives the saved voter the config in the file before it serves anyone, and that an invalid config exits with 2 and leaves the run alone.
 - That the server applies each request to the saved voter, and replies with the result that was asked for.
 - That no token is sent, logged or saved, and that no reply depends on another client's token.
-- That other clients can't use up a channel's or the operator's connections.
+- That other clients, signed in or refused, can't use up a channel's or the operator's connections, and that a refused one gets its error line. Scripts test that on real sockets.
 - When the timeout fires, that one which has stopped starts afresh, and what happens when clients race with it or with each other.
 - That results, standings and trips survive crashes, power failures and a bad disk. That's simulated, apart from real kills with plants of 1,000 points.
 - That data from before there was an operator, or before the config could change, still opens.

@@ -420,6 +420,16 @@ test "a shutdown doesn't wait for an idle client" {
   })
 }
 
+test "a shutdown doesn't wait for a refused client to hang up" {
+  with_server(() => {
+    expect send("stranger", "HELLO wrong") == "ERR denied"
+    since = checkpoint()
+    send_sigterm()
+    expect since.exit_codes() == [0]
+    expect checkpoint().at - since.at < 1000
+  })
+}
+
 test "a shutdown doesn't count against the channels that it cuts off" {
   with_server(() => {
     post("A", "SUBMIT 1 p=50 v=open")

@@ -2,6 +2,8 @@
 pub type Refusal =
   | unknown  // There's no such command.
   | denied  // The first line wasn't HELLO with a valid token.
+  | long  // The line is too long.
+  | full  // There are too many connections.
   | observer  // The token is an observer's, so it can't submit or adopt.
   | forbidden  // The command is only for the operator, or isn't for the operator.
   | syntax  // An argument is missing, malformed or out of range.

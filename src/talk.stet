@@ -1,6 +1,7 @@
 // Handles one connection. A reply shows only what's safely on disk.
 import error
 import net
+import tasks
 import server/auth_throttle
 import server/config
 import server/listener
@@ -20,6 +21,10 @@ const extra_patience = 5s
 // Each connection takes its turn at the processor, so a client with thousands could hold up a vote.
 const max_connections_per_share = 32
 
+// How long a refused client may be silent, and how long it may go on sending, before it's cut off.
+const linger_silence = 2s
+const linger_time = 8s
+
 pub const options: listener.Options = listener.Options {
   read_timeout: 30s,
   shutdown_timeout: 4s,
@@ -38,27 +43,41 @@ pub fn handle_connection(
 
   // Until then, the client is sent nothing that depends on the tokens or on the voter.
   claim before listener.Connection.send(_, bytes) {
-    sign_in returned some(_) or bytes == "ERR denied\n"
+    sign_in returned some(_) or bytes == "ERR denied\n" or bytes == "ERR long\n"
   }
 
+  claim before turn_away(_, line) {
+    sign_in returned some(_) or line == "ERR denied\n" or line == "ERR long\n"
+  }
+
+  refusal = converse(edit connection, tokens, timeout) catch :too_long { Refusal.long }
+  turn_away(edit connection, protocol.format_refusal(refusal))
+}
+
+// Returns the refusal that ends the connection.
+fn converse(
+  edit connection: listener.Connection,
+  tokens: config.Tokens,
+  timeout: Duration,
+) -> Refusal {
   connection.mark_idle()  // A shutdown doesn't wait for a connection that is between requests.
-  name =
-    sign_in(edit connection, tokens) else return connection.send(protocol.format_refusal(:denied))
+  name = sign_in(edit connection, tokens) else return :denied
   client = role.of_token(name)
-
-  served =
-    slots.try_run(share_limit(), client.share(), () => serve(edit connection, client, timeout))
-  if served is none { fail listener.EndReason.full }
+  slots.try_run(
+    share_limit(one_in: 6),
+    client.share(),
+    () => serve(edit connection, client, timeout),
+  ) else :full
 }
 
-// Each channel and the operator has a share of the listener's room, and the observers have one
-// between them. The five leave at least a sixth of it for clients that have yet to sign in.
-fn share_limit() -> slots.Limit {
-  sixth = options.effective_max_connections() / 6
-  slots.Limit { name: "connections", max_per_key: sixth.clamp(1, max_connections_per_share) }
+// Each channel and the operator has a sixth of the listener's room, the observers have one between
+// them, and refused clients have a twelfth. That leaves a twelfth for those yet to sign in.
+fn share_limit(one_in: Int) -> slots.Limit {
+  part = options.effective_max_connections() / one_in
+  slots.Limit { name: "connections", max_per_key: part.clamp(1, max_connections_per_share) }
 }
 
-fn serve(edit connection: listener.Connection, client: Role, timeout: Duration) {
+fn serve(edit connection: listener.Connection, client: Role, timeout: Duration) -> Refusal {
   connection.idle_timeout = forever  // A bench may stand still. TCP keepalive drops a dead client.
   connection.send(status())
   connection.flush()
@@ -68,7 +87,7 @@ fn serve(edit connection: listener.Connection, client: Role, timeout: Duration) 
     reply = respond(client, line, timeout) catch e {
       match e {
         // The client may be speaking another protocol, so its later lines mustn't run as commands.
-        Refusal(:unknown) => return connection.send(protocol.format_refusal(:unknown))
+        Refusal(:unknown) => return :unknown
         Refusal(reason) => protocol.format_refusal(reason)
         error.Error(failure) => {
           Log.line("can't use the store: {failure}")
@@ -82,11 +101,41 @@ fn serve(edit connection: listener.Connection, client: Role, timeout: Duration) 
   }
 }
 
+// Sends a refused client its last line, and closes the socket. The listener would keep that open
+// for as long as the client went on sending, however many such clients there were.
+fn turn_away(edit connection: listener.Connection, line: Str) {
+  if slots.try_run(share_limit(one_in: 12), "refused", () => linger(edit connection, line))
+      is none {
+    _ = Net.write_some(connection.socket, line)
+  }
+
+  Net.close(connection.socket)
+}
+
+// Closing a socket with unread input resets it, which can cost the client the line. So this drops
+// whatever comes until the client hangs up, or the time runs out.
+fn linger(edit connection: listener.Connection, line: Str) {
+  connection.idle_timeout = linger_silence
+  {
+    connection.send(line)
+    connection.flush()
+    Net.shutdown(connection.socket)
+    tasks.limit_waits(
+      linger_time,
+      () => loop {
+        connection.mark_idle()
+        _ = connection.read_some(protocol.max_line_size)
+      },
+    )
+  } catch _ {}
+}
+
+// The listener has ended the connection itself. As in `turn_away`, it isn't left to linger.
 pub fn send_goodbye(socket: net.Conn, reason: listener.EndReason) {
+  if reason is :full { _ = Net.write_some(socket, protocol.format_refusal(:full)) }
   match reason {
-    :full => _ = Net.write(socket, "ERR full\n")
-    :too_long => _ = Net.write(socket, "ERR long\n")
-    :draining | :idle | :stopped(_) | :closed | :aborted => {}
+    :full | :too_long | :idle | :closed => Net.close(socket)
+    :draining | :stopped(_) | :aborted => {}
   }
 }
 
