@@ -1,6 +1,8 @@
 // These tests run the real main on a simulated network, disk and clock.
 import tasks
-import server/scenarios { checkpoint, run_command, send_sigterm, start, write_bytes, write_file }
+import server/scenarios {
+  Checkpoint, DiskFault, checkpoint, run_command, send_sigterm, start, write_bytes, write_file,
+}
 import ./bench { Bench, mixed_setup, random_setup }
 import ./model { Model, Setup, labels }
 
@@ -1195,4 +1197,99 @@ test "a second voter can't give new tolerances to one that's running" {
     expect run_command(arguments).exit_code == 3
     expect run_cycle(1, "50 50.2 51")[0].contains("C=outvoted")
   })
+}
+
+// ## A failing disk, on the example plant
+
+const all_healthy = "STANDING A=healthy B=healthy C=healthy"
+
+// `send` returns this long after its reply has come.
+const reply_lag = 100ms
+
+fn submit_fifty(name: Str, cycle: Int) -> Text { send(name, "SUBMIT {cycle} {flowing("50")}") }
+
+// Submits 50, and again `gap` after each ERR down. Returns the first other reply.
+fn keep_submitting(name: Str, cycle: Int, gap: Duration) -> Text {
+  loop {
+    reply = submit_fifty(name, cycle)
+    if reply != "ERR down" { return reply }
+    _ = tasks.sleep(gap - reply_lag)
+  }
+}
+
+// Runs `work` while the disk fails for the first `length` of it.
+fn during_fault<R>(length: Duration, fault: DiskFault = :full, work: fn() -> R) -> R {
+  scenarios.set_disk_fault(fault)
+  tasks.cancel_when(work, () => {
+    _ = tasks.sleep(length)
+    scenarios.set_disk_fault(:ok)
+    _ = tasks.sleep(forever)
+  })
+}
+
+test "channels that keep sending through a disk fault are counted, and trip nothing" {
+  set_time_limit(120s)
+  with_server(latching_plant, () => {
+    _ = run_cycle(1, "50 50 50")
+    (gap, length) = if each(true, false) { (800ms, 1700ms) } else { (200ms, 100ms * each(3..=40)) }
+    post("A", "SUBMIT 2 {flowing("50")}")
+    replies = during_fault(length, each(:full, :error), () => {
+      tasks.map(["B", "C"], name => keep_submitting(name, 2, gap))
+    })
+
+    for reply in replies + [receive("A")] {
+      expect reply.lines()[..2] == ["RESULT 2 {all_agreed} {flowing("50")}"[..], all_healthy]
+    }
+  })
+}
+
+test "a channel that doesn't send again after ERR down is missing" {
+  with_server(example_plant, () => {
+    _ = run_cycle(1, "50 50 50")
+    post("A", "SUBMIT 2 {flowing("50")}")
+    replies = during_fault(300ms, () => tasks.map(["B", "C"], name => {
+      if name == "B" { keep_submitting(name, 2, 200ms) } else { submit_fifty(name, 2) }
+    }))
+
+    expect replies[1] == "ERR down"
+    expect replies[0].lines()[..2] == [
+      "RESULT 2 pair A=agreed B=agreed C=missing {flowing("50")}",
+      "STANDING A=healthy B=healthy C=suspect:1/3",
+    ]
+  })
+}
+
+// C is then on probation, and owes cycle 2.
+fn restore_c() {
+  _ = run_cycle(1, "50 50 50")
+  for line in ["REMOVE C", "RESTORE C"] { _ = operate(line) }
+  expect send("C", "ADOPT 1 {flowing("50")}").contains("C=probation:0/5")
+}
+
+test "a late probation that keeps sending through a disk fault goes on" {
+  with_server(example_plant, () => {
+    restore_c()
+    _ = submit_together(2, [flowing("50"), flowing("50")])
+    expect during_fault(1700ms, () => keep_submitting("C", 2, 800ms)).contains("C=probation:1/5")
+  })
+}
+
+test "the operator's ERR down doesn't put a timeout off" {
+  with_server(example_plant, () => {
+    _ = run_cycle(1, "50 50 50")
+    since = checkpoint()
+    _ = tasks.map(["A", "B"], name => post(name, "SUBMIT 2 {flowing("50")}"))
+    sleep_until(since, 200ms)
+    during_fault(400ms, each(:full, :error), () => {
+      sleep_until(since, 500ms)
+      expect operate("REMOVE C") == ["ERR down"]
+      expect receive("A").starts_with("RESULT 2 pair A=agreed B=agreed C=missing ")
+    })
+
+    expect 1000 <= checkpoint().at - since.at < 1200
+  })
+}
+
+fn sleep_until(since: Checkpoint, time: Duration) {
+  _ = tasks.sleep(time - Duration.from_ms(checkpoint().at - since.at))
 }
