@@ -4,7 +4,7 @@ import server/scenarios {
   Checkpoint, DiskFault, checkpoint, run_command, send_sigterm, start, write_bytes, write_file,
 }
 import ./bench { Bench, mixed_setup, random_setup }
-import ./model { Model, Setup, labels }
+import ./model { Model, Setup, Step, labels }
 
 with scenarios
 
@@ -550,10 +550,18 @@ fn Trial.take_step(edit self) {
     }
     :time_out(_) => {
       scenarios.wait(trial_timeout + 1s)
-      for cycle in [@model.latest, @model.latest + 1] { _ = @model.apply(:time_out(cycle)) }
+      @time_out()
     }
   }
 
+  @check_waiters()
+}
+
+fn Trial.time_out(edit self) {
+  for cycle in [@model.latest, @model.latest + 1] { _ = @model.apply(:time_out(cycle)) }
+}
+
+fn Trial.check_waiters(edit self) {
   for waiter in @waiters {
     if waiter.cycle <= @model.latest {
       expect exchange(waiter.connection, "") == @model.reply(waiter.cycle)
@@ -1290,6 +1298,102 @@ test "the operator's ERR down doesn't put a timeout off" {
   })
 }
 
+test "a timeout that runs out during a disk fault ends the cycle as soon as it can be saved" {
+  with_server(example_plant, () => {
+    since = checkpoint()
+    _ = tasks.map(["A", "B"], name => post(name, "SUBMIT 1 {flowing("50")}"))
+    sleep_until(since, 200ms)
+    during_fault(1100ms, () => {
+      expect operate("REMOVE C") == ["ERR down"]
+      expect receive("A").starts_with("RESULT 1 pair A=agreed B=agreed C=missing ")
+    })
+
+    expect 1300 <= checkpoint().at - since.at < 1600
+  })
+}
+
 fn sleep_until(since: Checkpoint, time: Duration) {
   _ = tasks.sleep(time - Duration.from_ms(checkpoint().at - since.at))
+}
+
+// These are all in milliseconds.
+type Spare = Int where 10 <= it <= 900
+data Outage { start: Int where 0 <= it <= 1100, length: Int where 0 <= it <= 3000 }
+
+// How much of the timeout a channel has to spare when it first submits, and after each ERR down.
+data Pace { first: Spare, again: Spare }
+
+test "no disk fault costs a channel that sends in time" (outage: Outage, b: Pace, c: Pace) {
+  set_time_limit(120s)
+  with_server(example_plant, () => {
+    is_on_probation = each(false, true)
+    if is_on_probation { restore_c() } else { _ = run_cycle(1, "50 50 50") }
+
+    fault: DiskFault = each(:full, :error, :slow(300ms))
+    since = checkpoint()
+    post("A", "SUBMIT 2 {flowing("50")}")
+    _ = tasks.all(
+      () => {
+        sleep_until(since, Duration.from_ms(outage.start))
+        scenarios.set_disk_fault(fault, optional: true)
+        _ = tasks.sleep(Duration.from_ms(outage.length))
+        scenarios.set_disk_fault(:ok)
+      },
+      () => tasks.map([("B", b), ("C", c)], ((name, pace)) => {
+        sleep_until(since, 1s - Duration.from_ms(pace.first))
+        keep_submitting(name, 2, 1s - Duration.from_ms(pace.again))
+      }),
+    )
+
+    status = operate("STATUS")
+    expect status[0].starts_with("RESULT 2 ") and not status[0].contains("missing")
+    expect status[1].ends_with(
+      if is_on_probation { "B=healthy C=probation:1/5" } else { all_healthy }
+    )
+  })
+}
+
+// Halfway through whatever timeout is running, the disk fails and a random request gets ERR down.
+fn Trial.fail_step(edit self) {
+  step = @bench.next_step(@model)
+  (sender, line): (Text, Text) = match step {
+    :submit(member, cycle, reading) =>
+      (labels[member], @bench.line(@model.setup, "SUBMIT", cycle, reading))
+    :adopt(member, cycle, reading) =>
+      (labels[member], @bench.line(@model.setup, "ADOPT", cycle, reading))
+    :operate(order) => ("operator", order.line())
+    :time_out(_) => return
+  }
+
+  (desk, connection) = (@connect("operator"), @connect(sender))
+  scenarios.wait(trial_timeout / 2)
+
+  // Once one write has failed, the store refuses even a request that would have changed nothing.
+  scenarios.set_disk_fault(:error)
+  is_out = @model.reply(@model.latest).contains("A=out ")
+  expect send(desk, if is_out { "RESTORE A" } else { "REMOVE A" }) == "ERR down"
+  expect send(connection, line) == "ERR down"
+  scenarios.set_disk_fault(:ok)
+
+  is_excused = @model.is_excused(step)
+  for is_fresh_timeout in [false, true] {
+    scenarios.wait(trial_timeout / 2 + 1s)
+    if is_fresh_timeout == is_excused { @time_out() }
+    expect exchange(desk, "STATUS\n") == @model.reply(@model.latest)
+  }
+
+  // Those that were waiting may have given up by now.
+  @waiters.clear()
+  for name in [desk, connection] { scenarios.close(name) }
+}
+
+test "ERR down puts a timeout off just when the model says so" (seed: u64) {
+  set_time_limit(120s)
+  with_plant(mixed_setup(), () => {
+    var trial = Trial { model: Model(mixed_setup()), bench: Bench(seed, has_operator: true) }
+    for _ in 0..10 {
+      for _ in 0..4 { trial.take_step() }
+      trial.fail_step()
+    }
+  })
 }

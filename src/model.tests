@@ -143,6 +143,18 @@ pub fn Model.cycle_owed(self, index: Int) -> Int {
   if member.status is :probation { member.adopted + member.clean + 1 } else { @latest + 1 }
 }
 
+// Whether ERR down for this step starts a timeout afresh. It has to be a SUBMIT that would have
+// counted, for the cycle whose timeout is running.
+pub fn Model.is_excused(self, step: Step) -> Bool {
+  :submit(index, cycle, _) = step else return false
+  member = @members[index]
+  if member.status is :excluded | :out or member.sent.has(cycle) { return false }
+  if cycle != @cycle_owed(index) { return false }
+  if @healthy().is_empty() { return not @offers().is_empty() }
+
+  if @votes().is_empty() { cycle == @latest == @last_begun } else { cycle == @latest + 1 }
+}
+
 fn Model.healthy(self) -> List<Member> { @members.filter(member => member.status is :healthy) }
 
 fn Model.votes(self) -> List<Reading> { @healthy().filter_map(it => it.sent.get(@latest + 1)) }
