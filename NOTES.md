@@ -1,12 +1,12 @@
 # Notes
 
 ## Open questions
-None.
+- **Should `ERR down` to a channel on probation also put off the result?** The ticket on disk faults says that it starts the cycle's timeout afresh, as for a healthy channel, so it does, and rule 3 now has that as an exception. A healthy channel that's slow can then be counted where it would have been missing. The other choice is to give the extra time to the probation alone.
 
 ## Rules that must always hold
 1. Values from different cycles are never voted together.
 2. A published result never changes, even after a crash or a power failure.
-3. An excluded channel has no influence until it has adopted the voter's state and completed a clean probation. The one exception is that while none is healthy, those on probation judge each other, and decide when the safe state is published.
+3. An excluded channel has no influence until it has adopted the voter's state and completed a clean probation. There are two exceptions. While none is healthy, those on probation judge each other, and decide when the safe state is published. And `ERR down` to one on probation can put off a timeout.
 4. Without two healthy channels in agreement, the answer is the configured safe state.
 5. One channel can't pull a voted pressure outside what the other two said, or move a valve against them.
 6. A healthy channel that keeps being outvoted, or being the only one missing, is excluded. One that agrees, in time, never is. One that's wrong or missing only every other cycle can stay healthy, since each good cycle takes its strike off again, unless `strikes_to_exclude` is 1.
@@ -17,6 +17,8 @@ None.
 11. Every cycle is voted by the tolerances that the voter is running with when it publishes that cycle.
 12. A change of config by itself moves no channel's standing.
 13. A config that's refused changes nothing in the run.
+14. A healthy channel that submits in time, and sends again within a timeout of each `ERR down`, is never called missing.
+15. An `ERR down` to an observer, to the operator, or to a channel that's excluded or out never puts off a timeout.
 
 ## Other rules that a user would notice
 - Switching the latch off during a trip is accepted, and prevents only later trips. That trip stays until RESET, so a bench with no operator's token has to add one to get out of it.
@@ -25,9 +27,11 @@ None.
 - When the last two healthy channels disagree, neither is excluded, and the answer is the safe state for as long as it lasts. Switching the bad one off gets it excluded, or the operator can remove it.
 - If the last healthy channel dies or drifts, the others can't come back until it's mended or the operator removes it. Until then they get the safe state or `ERR pending`.
 - When two of three healthy channels are missing, neither gets a strike. So STANDING calls two dead controllers `healthy`, while every result is the safe state.
-- While any channel is healthy, a result never waits for one on probation, which may submit just after the result is out. So a controller that only echoes each voted STATE passes its probation.
+- While any channel is healthy, a result that has all its healthy submissions never waits for one on probation, which may submit just after the result is out. So a controller that only echoes each voted STATE passes its probation.
 - A client's pace isn't limited. One that sends requests as fast as it can delays every result, by about 0.2 s with 1,000 points.
-- A SUBMIT that got `ERR down`, and wasn't saved, counts as missing unless it's sent again in time. That costs a strike or a probation, and can exclude a sound channel.
+- `ERR down` puts off no timeout for a SUBMIT that repeats or contradicts a saved one, is early, or skips the cycle that a probation owes. Nor does it for a late probation once the next cycle has begun.
+- A waiting SUBMIT gives up with `ERR pending` at its usual time, even if the timeout has been put off.
+- If a timeout runs out while the disk is down, the cycle ends as soon as that can be saved. Until then, a SUBMIT can still count, or get `ERR down` and start the timeout afresh.
 - Cycle numbers count up from 1, and never skip.
 - While any channel is healthy, a cycle's timeout starts with its first healthy submission, and nothing is published without one.
 - A timeout that has stopped starts afresh with the next submission that would start one.

@@ -11,6 +11,7 @@ import server/listener
 import server/rules
 import server/saved_state
 import server/saved_state_disk
+import ./attempts { Attempts, Ledger }
 import ./channel { Channel }
 import ./plant { Plant }
 import ./state { database }
@@ -48,7 +49,9 @@ fn main() {
       )
     }
 
-    database.upkeep().run(() => serve(options.listen, tokens, options.timeout))
+    with Attempts = Ledger() {
+      database.upkeep().run(() => serve(options.listen, tokens, options.timeout))
+    }
   }
 }
 

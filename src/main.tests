@@ -1282,6 +1282,24 @@ test "a late probation that keeps sending through a disk fault goes on" {
   })
 }
 
+test "a probation's ERR down puts off its own cycle's timeout, and not the next one's" {
+  with_server(example_plant, () => {
+    restore_c()
+    (open_cycle, expected) = each((2, 1500), (3, 1000))
+    if open_cycle == 3 { _ = submit_together(2, [flowing("50"), flowing("50")]) }
+
+    since = checkpoint()
+    post("A", "SUBMIT {open_cycle} {flowing("50")}")
+    sleep_until(since, 500ms)
+    during_fault(200ms, () => {
+      expect submit_fifty("C", 2) == "ERR down"
+      expect receive("A").starts_with("RESULT {open_cycle} safe A=unconfirmed B=missing ")
+    })
+
+    expect expected <= checkpoint().at - since.at < expected + 200
+  })
+}
+
 test "the operator's ERR down doesn't put a timeout off" {
   with_server(example_plant, () => {
     _ = run_cycle(1, "50 50 50")

@@ -7,12 +7,14 @@ import server/config
 import server/listener
 import server/slots
 import server/store
+import ./attempts { Attempts }
 import ./channel { Ballot, Channel, Cycle }
 import ./plant { Values }
 import ./protocol { Command }
 import ./refusal { Refusal }
 import ./role { Role }
 import ./state { database }
+import ./timer
 import ./voter { Voter }
 
 // How much longer than the cycle's timeout a SUBMIT waits, to allow for a slow disk.
@@ -174,6 +176,7 @@ fn respond(client: Role, line: [u8], timeout: Duration) -> Text {
   claim never uses Voter.remove except [operate]
   claim never uses Voter.restore except [operate]
   claim never uses Voter.time_out
+  claim never uses Attempts except [submit]
 
   request = protocol.parse(database.state().current().plant, line)
   match request {
@@ -187,10 +190,12 @@ fn respond(client: Role, line: [u8], timeout: Duration) -> Text {
 
 fn submit(from: Channel, ballot: Ballot, timeout: Duration) -> Text {
   claim before Voter.submit(_, sender, sent) { sender == from and sent == ballot }
+  claim before timer.allow_for(sender, cycle, _) { sender == from and cycle == ballot.cycle }
+  claim never uses Attempts except [timer.allow_for]
   claim never uses Voter.adopt
   claim before report(cycle) { cycle == ballot.cycle }
 
-  state.change_voter(voter => voter.submit(from, ballot))
+  timer.allow_for(from, ballot.cycle, () => state.change_voter(voter => voter.submit(from, ballot)))
   if not state.wait_until(timeout + extra_patience, voter => voter.latest.cycle >= ballot.cycle) {
     fail Refusal.pending
   }

@@ -184,6 +184,13 @@ pub fn Voter.submit(edit self, channel: Channel, ballot: Ballot) fails Refusal {
     @seats[i].ballot == if completes_cycle { none } else { kept }
   }
 
+  // A running clock waits for exactly the new ballots that would be taken or judged for its cycle.
+  claim old @is_waiting_for(channel, ballot.cycle)
+    == (old @awaited_cycle() == ballot.cycle
+      and old @seat(channel).ballot is none
+      and (completes_cycle or @seats[Int(channel)] != old @seats[Int(channel)])
+      and not old @seat(channel).owes(ballot.cycle - 1))
+
   // Standings change only by the rules for probation and for strikes.
   claim if succeeds {
     every i in 0..3 { is_earned(self, seats, i, none) }
@@ -376,6 +383,18 @@ pub fn Voter.awaited_cycle(self) -> Cycle? {
   }
 }
 
+// Whether the clock is running for this cycle, and a ballot for it from this channel would count.
+pub fn Voter.is_waiting_for(self, channel: Channel, cycle: Cycle) -> Bool {
+  claim never panics except [next_cycle]
+
+  // **No influence.** A channel that's excluded or out can't keep a cycle waiting.
+  claim if @seat(channel).standing is :excluded | :out { not result }
+
+  seat = @seat(channel)
+  is_due = seat.owes(cycle) or (seat.standing is :healthy(_) and cycle > @latest.cycle)
+  is_due and seat.ballot is none and @awaited_cycle() == cycle
+}
+
 // Stops waiting for a cycle's missing ballots, unless they've arrived since the time ran out.
 pub fn Voter.time_out(edit self, cycle: Cycle) {
   claim never panics except [next_cycle]
@@ -391,6 +410,13 @@ pub fn Voter.time_out(edit self, cycle: Cycle) {
 
   claim every i in 0..3 {
     @seats[i].ballot == if publishes { none } else { old @seats[i].ballot }
+  }
+
+  // It calls a channel missing only if the clock was waiting for it.
+  claim every channel: Channel {
+    if publishes and @latest.verdicts[Int(channel)] is :missing {
+      old @is_waiting_for(channel, cycle)
+    }
   }
 
   // It's too late for a probation's ballot, unless the next cycle's clock has taken over.
