@@ -1282,10 +1282,10 @@ test "a late probation that keeps sending through a disk fault goes on" {
   })
 }
 
-test "a probation's ERR down puts off its own cycle's timeout, and not the next one's" {
+test "a probation's ERR down puts off neither its own cycle's result, nor the next one's" {
   with_server(example_plant, () => {
     restore_c()
-    (open_cycle, expected) = each((2, 1500), (3, 1000))
+    open_cycle = each(2, 3)
     if open_cycle == 3 { _ = submit_together(2, [flowing("50"), flowing("50")]) }
 
     since = checkpoint()
@@ -1296,7 +1296,7 @@ test "a probation's ERR down puts off its own cycle's timeout, and not the next 
       expect receive("A").starts_with("RESULT {open_cycle} safe A=unconfirmed B=missing ")
     })
 
-    expect expected <= checkpoint().at - since.at < expected + 200
+    expect 1000 <= checkpoint().at - since.at < 1200
   })
 }
 
@@ -1412,6 +1412,173 @@ test "ERR down puts a timeout off just when the model says so" (seed: u64) {
     for _ in 0..10 {
       for _ in 0..4 { trial.take_step() }
       trial.fail_step()
+    }
+  })
+}
+
+// ## ERR down on probation, on the example plant
+
+// A reply, and when it came.
+data Heard { lines: List<Text>, at: Duration }
+
+fn Heard.came_at(self, time: Duration) -> Bool { time <= @at < time + 100ms }
+
+// Submits 50 at this time.
+fn submit_at(since: Checkpoint, time: Duration, name: Str, cycle: Int = 2) -> Heard {
+  sleep_until(since, time)
+  lines = submit_fifty(name, cycle).lines().map(line => "{line}")
+  Heard { lines, at: Duration.from_ms(checkpoint().at - since.at) - reply_lag }
+}
+
+fn is_down_at(since: Checkpoint, time: Duration, name: Str) -> Bool {
+  submit_at(since, time, name).lines == ["ERR down"]
+}
+
+fn standing_at(since: Checkpoint, time: Duration) -> Text {
+  sleep_until(since, time)
+  operate("STATUS")[1]
+}
+
+// A full disk wouldn't end on time, since the store looks for room only once a second.
+fn fail_writes(since: Checkpoint, from: Duration, until: Duration, fault: DiskFault = :error) {
+  sleep_until(since, from)
+  scenarios.set_disk_fault(fault, optional: true)
+  sleep_until(since, until)
+  scenarios.set_disk_fault(:ok)
+}
+
+const without_b = "RESULT 2 safe A=unconfirmed B=missing C=ignored {safe}"
+
+fn tripped_with(c: Str) -> List<Text> {
+  [without_b, "STANDING A=healthy B=suspect:1/3 C={c} tripped=2", "STATE 2 {safe}"]
+}
+
+test "a probation's ERR down doesn't keep the plant from tripping" {
+  with_server(latching_plant, () => {
+    restore_c()
+    sends_again = each(false, true)
+    since = checkpoint()
+    (a, b, _, _) = tasks.all(
+      () => submit_at(since, 0s, "A"),
+      () => submit_at(since, 1.4s, "B"),
+      () => {
+        expect is_down_at(since, 700ms, "C")
+        if sends_again {
+          expect submit_at(since, 1.5s, "C").lines == tripped_with("probation:1/5")
+        }
+      },
+      () => fail_writes(since, 600ms, 800ms),
+    )
+
+    expect a.lines == tripped_with("probation:0/5") and a.came_at(1s)
+    expect b.lines == a.lines
+    expect standing_at(since, 2s)
+      == tripped_with(if sends_again { "probation:1/5" } else { "excluded" })[1]
+  })
+}
+
+test "a probation that sends again before the timeout is judged with the result" {
+  with_server(latching_plant, () => {
+    restore_c()
+    since = checkpoint()
+    (a, c, _) = tasks.all(
+      () => submit_at(since, 0s, "A"),
+      () => {
+        expect is_down_at(since, 700ms, "C")
+        submit_at(since, 900ms, "C")
+      },
+      () => fail_writes(since, 600ms, 800ms),
+    )
+
+    for heard in [a, c] {
+      expect heard.lines == tripped_with("probation:1/5") and heard.came_at(1s)
+    }
+  })
+}
+
+test "a result that waited for the disk doesn't wait for a probation too" {
+  with_server(latching_plant, () => {
+    restore_c()
+    since = checkpoint()
+    (a, c, _) = tasks.all(
+      () => submit_at(since, 0s, "A"),
+      () => {
+        for time in [900ms, 1.8s] { expect is_down_at(since, time, "C") }
+        submit_at(since, 2.6s, "C")
+      },
+      () => fail_writes(since, 500ms, 2s),
+    )
+
+    expect a.lines == tripped_with("probation:0/5") and 2s <= a.at < 2.2s
+    expect c.lines == tripped_with("probation:1/5")
+  })
+}
+
+test "a healthy channel's ERR down gives a probation the fresh timeout too" {
+  with_server(latching_plant, () => {
+    restore_c()
+    since = checkpoint()
+    (a, b, c, _) = tasks.all(
+      () => submit_at(since, 0s, "A"),
+      () => {
+        expect is_down_at(since, 700ms, "B")
+        submit_at(since, 1.5s, "B")
+      },
+      () => submit_at(since, 1.3s, "C"),
+      () => fail_writes(since, 600ms, 800ms),
+    )
+
+    for heard in [a, b, c] {
+      expect heard.lines[..2] == [
+        "RESULT 2 pair A=agreed B=agreed C=ignored {flowing("50")}",
+        "STANDING A=healthy B=healthy C=probation:1/5",
+      ]
+    }
+  })
+}
+
+test "with no healthy channel, a probation's ERR down puts off the result" {
+  with_server(example_plant, () => {
+    _ = run_cycle(1, "50 50 50")
+    for line in ["REMOVE A", "REMOVE B", "REMOVE C", "RESTORE B", "RESTORE C"] { _ = operate(line) }
+    for name in ["B", "C"] { _ = send(name, "ADOPT 1 {flowing("50")}") }
+    since = checkpoint()
+    (b, c, _) = tasks.all(
+      () => submit_at(since, 0s, "B"),
+      () => {
+        expect is_down_at(since, 700ms, "C")
+        submit_at(since, 1.5s, "C")
+      },
+      () => fail_writes(since, 600ms, 800ms),
+    )
+
+    for heard in [b, c] {
+      expect heard.came_at(1.5s)
+      expect heard.lines[..2]
+        == ["RESULT 2 {unvoted}", "STANDING A=out B=probation:1/5 C=probation:1/5"]
+    }
+  })
+}
+
+test "the next cycle doesn't wait for a probation's extra time, and its result ends that" {
+  with_server(example_plant, () => {
+    restore_c()
+    since = checkpoint()
+    (replies, _, _) = tasks.all(
+      () => {
+        expect submit_at(since, 0s, "A").lines[0] == without_b
+        tasks.map(["A", "B"], name => submit_at(since, 1.2s, name, 3))
+      },
+      () => { expect is_down_at(since, 700ms, "C") },
+      () => fail_writes(since, 600ms, 800ms),
+    )
+
+    for heard in replies {
+      expect heard.came_at(1.2s)
+      expect heard.lines[..2] == [
+        "RESULT 3 pair A=agreed B=agreed C=ignored {flowing("50")}",
+        "STANDING A=healthy B=healthy C=excluded",
+      ]
     }
   })
 }
