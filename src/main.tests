@@ -1,4 +1,5 @@
 // These tests run the real main on a simulated network, disk and clock.
+import random
 import tasks
 import server/scenarios {
   Checkpoint, DiskFault, checkpoint, run_command, send_sigterm, start, write_bytes, write_file,
@@ -557,8 +558,8 @@ fn Trial.take_step(edit self) {
   @check_waiters()
 }
 
-fn Trial.time_out(edit self) {
-  for cycle in [@model.latest, @model.latest + 1] { _ = @model.apply(:time_out(cycle)) }
+fn Trial.time_out(edit self, spared: [Int] = []) {
+  for cycle in [@model.latest, @model.latest + 1] { @model.time_out(cycle, spared) }
 }
 
 fn Trial.check_waiters(edit self) {
@@ -1371,9 +1372,8 @@ test "no disk fault costs a channel that sends in time" (outage: Outage, b: Pace
   })
 }
 
-// Halfway through whatever timeout is running, the disk fails and a random request gets ERR down.
-fn Trial.fail_step(edit self) {
-  step = @bench.next_step(@model)
+// Halfway through whatever timeout is running, the disk fails and this request gets ERR down.
+fn Trial.fail_step(edit self, step: Step) {
   (sender, line): (Text, Text) = match step {
     :submit(member, cycle, reading) =>
       (labels[member], @bench.line(@model.setup, "SUBMIT", cycle, reading))
@@ -1393,12 +1393,19 @@ fn Trial.fail_step(edit self) {
   expect send(connection, line) == "ERR down"
   scenarios.set_disk_fault(:ok)
 
-  is_excused = @model.is_excused(step)
-  for is_fresh_timeout in [false, true] {
-    scenarios.wait(trial_timeout / 2 + 1s)
-    if is_fresh_timeout == is_excused { @time_out() }
-    expect exchange(desk, "STATUS\n") == @model.reply(@model.latest)
+  // First the timeout that was running comes to its end, and then any that began with the ERR down.
+  excused = @model.excused_by(step)
+  scenarios.wait(trial_timeout / 2 + 1s)
+  match excused {
+    :nobody => @time_out()
+    :only(member) => @time_out(spared: [member])
+    :everyone => {}
   }
+
+  expect exchange(desk, "STATUS\n") == @model.reply(@model.latest)
+  scenarios.wait(trial_timeout / 2 + 1s)
+  if excused is not :nobody { @time_out() }
+  expect exchange(desk, "STATUS\n") == @model.reply(@model.latest)
 
   // Those that were waiting may have given up by now.
   @waiters.clear()
@@ -1411,7 +1418,32 @@ test "ERR down puts a timeout off just when the model says so" (seed: u64) {
     var trial = Trial { model: Model(mixed_setup()), bench: Bench(seed, has_operator: true) }
     for _ in 0..10 {
       for _ in 0..4 { trial.take_step() }
-      trial.fail_step()
+      step = trial.bench.next_step(trial.model)
+      trial.fail_step(step)
+    }
+  })
+}
+
+// Few random requests are ones that a timeout awaits from a probation, so this looks for them.
+test "ERR down gives a probation extra time just as the model says" {
+  set_time_limit(120s)
+  with_plant(mixed_setup(), () => {
+    var trial = Trial { model: Model(mixed_setup()), bench: Bench(1, has_operator: true) }
+    var failed_count = 0
+    while failed_count < 15 {
+      for _ in 0..20 {
+        trial.take_step()
+        step = trial.bench.next_step(trial.model)
+        if trial.model.excused_by(step) is :only(_) {
+          trial.fail_step(step)
+          failed_count += 1
+        }
+      }
+
+      // This frees the trial's connections, of which a client may have only so many.
+      scenarios.power_loss()
+      start([])
+      trial.waiters.clear()
     }
   })
 }
@@ -1581,4 +1613,77 @@ test "the next cycle doesn't wait for a probation's extra time, and its result e
       ]
     }
   })
+}
+
+// A submits for cycle 2, and the disk fails for a while. B, which is healthy or on probation,
+// submits in time or late, and again 0.8 s after each ERR down.
+data Mishap {
+  fault: DiskFault,
+  from: Duration,
+  until: Duration,
+  b_is_healthy: Bool,
+  b_sends_at: Duration,
+}
+
+// A's reply, and the standings once all is quiet.
+data Aftermath { heard: Heard, standing: Text }
+
+fn Mishap.play(self, c_does: fn(Checkpoint)) -> Aftermath {
+  var aftermath: Aftermath? = none
+  with_server(latching_plant, () => {
+    restore_c()
+    if not @b_is_healthy {
+      for line in ["REMOVE B", "RESTORE B"] { _ = operate(line) }
+      _ = send("B", "ADOPT 1 {flowing("50")}")
+    }
+
+    since = checkpoint()
+    (_, heard, _, _) = tasks.all(
+      () => c_does(since),
+      () => submit_at(since, 0s, "A"),
+      () => {
+        sleep_until(since, @b_sends_at)
+        keep_submitting("B", 2, 800ms)
+      },
+      () => fail_writes(since, @from, @until, @fault),
+    )
+
+    aftermath = Aftermath { heard, standing: standing_at(since, 10s) }
+  })
+
+  aftermath else panic("the scenario has run")
+}
+
+fn apart_from_c(line: Str) -> Text {
+  line.words().filter(word => not word.starts_with("C=")).join(" ")
+}
+
+// C first submits in time and during the fault, and then keeps sending or gives up.
+test "a probation's ERR down gives time to it, and changes nothing for anyone else" (seed: u64) {
+  set_time_limit(120s)
+  var rng = random.new(seed)
+  (b_is_healthy, c_persists) = (each(true, false), each(true, false))
+  c_sends_at = 100ms + 1ms * rng.below(800)
+  c_gap = 200ms + 1ms * rng.below(700)
+  mishap = Mishap {
+    fault: if rng.below(3) == 0 { :full } else { :error },
+    from: c_sends_at - 50ms,
+    until: c_sends_at + 100ms + 1ms * rng.below([200, 2500][rng.below(2)]),
+    b_is_healthy,
+    b_sends_at: 1ms * rng.below(2500),
+  }
+
+  silent = mishap.play(_ => {})
+  sending = mishap.play(since => {
+    expect is_down_at(since, c_sends_at, "C")
+    if c_persists {
+      _ = tasks.sleep(c_gap - reply_lag)
+      _ = keep_submitting("C", 2, c_gap)
+    }
+  })
+
+  expect sending.heard.lines.map(apart_from_c) == silent.heard.lines.map(apart_from_c)
+  expect (sending.heard.at - silent.heard.at).ms().abs() < 50
+  expect apart_from_c(sending.standing) == apart_from_c(silent.standing)
+  expect sending.standing.contains(if c_persists { "C=probation:1/5" } else { "C=excluded" })
 }

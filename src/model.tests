@@ -102,7 +102,7 @@ pub fn Model.apply(edit self, step: Step) -> Text? {
     :submit(member, cycle, reading) => @submit(member, cycle, reading)
     :adopt(member, cycle, reading) => @adopt(member, cycle, reading)
     :time_out(cycle) => {
-      @time_out(cycle)
+      @time_out(cycle, [])
       none
     }
     :operate(:reset(cycle)) => @reset(cycle)
@@ -143,10 +143,18 @@ pub fn Model.cycle_owed(self, index: Int) -> Int {
   if member.status is :probation { member.adopted + member.clean + 1 } else { @latest + 1 }
 }
 
-// Whether ERR down for this step starts a timeout afresh. It has to be a SUBMIT that would have
-// counted, for the cycle whose timeout is running.
-pub fn Model.is_excused(self, step: Step) -> Bool {
-  :submit(index, cycle, _) = step else return false
+// Who gets a whole timeout from an ERR down.
+pub type Excused = nobody | only(member: Int) | everyone
+
+pub fn Model.excused_by(self, step: Step) -> Excused {
+  :submit(index, cycle, _) = step else return :nobody
+  if not @is_awaited(index, cycle) { return :nobody }
+
+  if @is_healthy(index) or @healthy().is_empty() { :everyone } else { :only(index) }
+}
+
+// Whether a SUBMIT would count, for the cycle whose timeout is running.
+fn Model.is_awaited(self, index: Int, cycle: Int) -> Bool {
   member = @members[index]
   if member.status is :excluded | :out or member.sent.has(cycle) { return false }
   if cycle != @cycle_owed(index) { return false }
@@ -182,7 +190,7 @@ fn Model.settle(edit self) {
     if @offers().size == @on_probation().size >= 2 { @vouch() }
   } else {
     if @votes().size == @healthy().size { @publish() }
-    @judge_probations(@latest - 1)
+    @judge_probations(@latest - 1, [])
   }
 }
 
@@ -221,14 +229,15 @@ fn Model.remove(edit self, index: Int) {
   @settle()
 }
 
-fn Model.time_out(edit self, cycle: Int) {
+// The members in `spared` have extra time for this cycle, if they're on probation.
+pub fn Model.time_out(edit self, cycle: Int, spared: [Int]) {
   if @healthy().is_empty() {
     if cycle == @latest + 1 and not @offers().is_empty() { @vouch() }
   } else if @votes().is_empty() {
-    if cycle == @latest == @last_begun { @judge_probations(cycle) }
+    if cycle == @latest == @last_begun { @judge_probations(cycle, spared) }
   } else if cycle == @latest + 1 {
     @publish()
-    @judge_probations(cycle)
+    @judge_probations(cycle, spared)
   }
 }
 
@@ -248,9 +257,9 @@ fn Model.reset(edit self, cycle: Int) -> Text? {
   none
 }
 
-// It's too late to submit for `closed`, or any cycle before it.
-fn Model.judge_probations(edit self, closed: Int) {
-  for edit member in @members {
+// It's too late to submit for any cycle before `closed`, and for that one too, unless spared.
+fn Model.judge_probations(edit self, closed: Int, spared: [Int]) {
+  for index, edit member in @members {
     due = member.adopted + member.clean + 1
     if member.status is not :probation or due > @latest { continue }
     if member.sent.get(due) is some(sent) {
@@ -259,7 +268,7 @@ fn Model.judge_probations(edit self, closed: Int) {
       if @voted_from.any(other => not @setup.are_close(sent, other, true)) {
         member.status = :excluded
       }
-    } else if due <= closed {
+    } else if due < closed or (due == closed and not spared.has(index)) {
       member.status = :excluded
     }
   }
