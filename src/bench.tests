@@ -67,7 +67,8 @@ pub fn Bench.next_step(edit self, model: Model) -> Step {
   member = @running[@rng.below(@running.size)]
   any_cycle = max(model.latest + [-1, 0, 0, 1, 1, 1, 2][@rng.below(7)], 0)
   match @rng.below(40) {
-    0..=1 => :time_out(any_cycle)
+    0 => :time_out(any_cycle, [])
+    1 => :time_out(any_cycle, [member])
     2 => :adopt(member, model.latest, model.state)
     3 => :adopt(member, any_cycle, @spoiled(model.setup, model.state))
     4..=12 if model.is_excluded(member) => :adopt(member, model.latest, model.state)

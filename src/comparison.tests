@@ -55,8 +55,8 @@ fn compare(
       :adopt(member, cycle, reading) =>
         send(edit voter, member, bench.line(setup, "ADOPT", cycle, reading))
       :operate(order) => send(edit voter, none, order.line())
-      :time_out(cycle) => {
-        voter.time_out(cycle)
+      :time_out(cycle, spared) => {
+        voter.time_out(cycle, spared.map(member => Channel.all[member]))
         none
       }
     }

@@ -549,7 +549,7 @@ fn Trial.take_step(edit self) {
       reply = exchange(@connect("operator"), order.line() + "\n")
       expect reply == (@model.apply(step) else @model.reply(@model.latest))
     }
-    :time_out(_) => {
+    :time_out(_, _) => {
       scenarios.wait(trial_timeout + 1s)
       @time_out()
     }
@@ -1380,7 +1380,7 @@ fn Trial.fail_step(edit self, step: Step) {
     :adopt(member, cycle, reading) =>
       (labels[member], @bench.line(@model.setup, "ADOPT", cycle, reading))
     :operate(order) => ("operator", order.line())
-    :time_out(_) => return
+    :time_out(_, _) => return
   }
 
   (desk, connection) = (@connect("operator"), @connect(sender))

@@ -18,7 +18,7 @@ pub type Reading = List<Int>
 pub type Step =
   | submit(member: Int, cycle: Int, reading: Reading)
   | adopt(member: Int, cycle: Int, reading: Reading)
-  | time_out(cycle: Int)
+  | time_out(cycle: Int, spared: List<Int>)
   | operate(Order)
 
 pub type Order = reset(cycle: Int) | remove(member: Int) | restore(member: Int)
@@ -101,8 +101,8 @@ pub fn Model.apply(edit self, step: Step) -> Text? {
   match step {
     :submit(member, cycle, reading) => @submit(member, cycle, reading)
     :adopt(member, cycle, reading) => @adopt(member, cycle, reading)
-    :time_out(cycle) => {
-      @time_out(cycle, [])
+    :time_out(cycle, spared) => {
+      @time_out(cycle, spared)
       none
     }
     :operate(:reset(cycle)) => @reset(cycle)

@@ -395,8 +395,9 @@ pub fn Voter.is_waiting_for(self, channel: Channel, cycle: Cycle) -> Bool {
   is_due and seat.ballot is none and @awaited_cycle() == cycle
 }
 
-// Stops waiting for a cycle's missing ballots, unless they've arrived since the time ran out.
-pub fn Voter.time_out(edit self, cycle: Cycle) {
+// Stops waiting for a cycle's missing ballots, unless they've arrived since the time ran out. A
+// probation that's `spared` may still send its own, to be judged late, but the result doesn't wait.
+pub fn Voter.time_out(edit self, cycle: Cycle, spared: [Channel] = []) {
   claim never panics except [next_cycle]
 
   // A timeout publishes the open cycle if it's under way, from just the healthy ballots.
@@ -419,13 +420,16 @@ pub fn Voter.time_out(edit self, cycle: Cycle) {
     }
   }
 
-  // It's too late for a probation's ballot, unless the next cycle's clock has taken over.
+  // It's too late for a probation's ballot, unless it's spared or the next cycle's clock has taken
+  // over.
   spec is_over =
     publishes or (cycle == old @latest.cycle and ballots.size == 0 and not old @was_stopped)
-  spec timed_out = if is_over { some(cycle) } else { none }
 
   // Standings change only by the rules for probation and for strikes.
-  claim every i in 0..3 { is_earned(self, old @seats, i, timed_out) }
+  claim every channel: Channel {
+    timed_out = if is_over and not spared.has(channel) { some(cycle) } else { none }
+    is_earned(self, old @seats, Int(channel), timed_out)
+  }
 
   claim every i in 0..3 {
     if publishes {
@@ -440,8 +444,8 @@ pub fn Voter.time_out(edit self, cycle: Cycle) {
   if @awaited_cycle() != cycle { return }
 
   if cycle == @open_cycle() { @publish() }
-  for edit seat in @seats {
-    if seat.owes(cycle) { seat.standing = :excluded }
+  for index, edit seat in @seats {
+    if seat.owes(cycle) and not spared.has(Channel.all[index]) { seat.standing = :excluded }
   }
 }
 

@@ -122,6 +122,18 @@ test "a probation fails if a cycle is skipped, or isn't in by the next result" {
   expect voter.seat(:c).standing == :excluded
 }
 
+test "a timeout that spares a probation publishes the same result, and a later one excludes it" {
+  var voter = halfway_through_probation(), unspared = halfway_through_probation()
+  voter.send(:a, 4, 50)
+  voter.time_out(4, spared: Channel.all)
+  unspared.run_cycle(50, none, none)
+  expect voter.latest == unspared.latest
+  expect voter.standings() == [:healthy(0), :healthy(1), :probation(1, 4)]
+
+  voter.time_out(4)
+  expect voter.standings() == unspared.standings()
+}
+
 test "repeating a clean cycle doesn't shorten a probation, and adopting again starts it over" {
   var voter = halfway_through_probation()
   voter.send(:c, 3, 50)
