@@ -90,7 +90,11 @@ Two channels *agree* if all of their valves match and all of their pressures are
 
 **Out of service.** REMOVE works on any channel, even the last healthy one. It's then treated as excluded, but can't adopt until it's restored. Its values for the open cycle are withdrawn. The cycle is published at once if it then has all the submissions that it needs, and its timeout stops if none that would start it is left. Removing an out channel, or restoring one that isn't out, changes nothing.
 
-**Disk faults.** When a SUBMIT that would have counted gets `ERR down`, that cycle's timeout, if it's running, starts afresh from that reply. That goes for a channel on probation too. A channel that doesn't send again within the fresh timeout is missing, which costs a strike or a probation. No other `ERR down` puts a timeout off.
+**Disk faults.** When a SUBMIT that would have counted gets `ERR down`, and its cycle's timeout is running, the channel has a whole timeout from that reply to send it again. No other `ERR down` gives any extra time.
+- For a healthy channel, or one on probation while none is healthy, the cycle's timeout starts afresh. A channel that doesn't send again by then is missing, which costs a strike or a probation.
+- While any channel is healthy, one on probation gets that time for itself alone, and the result doesn't wait. It stays on probation meanwhile, and is excluded if it doesn't send again in time. Once the next cycle has begun, it has until that one's result instead.
+
+Any failed write, even a probation's, can hold up the next one by 0.1 s.
 
 **With no healthy channel,** those on probation vouch for each other. Removing the last healthy one ends every probation, so they have to adopt afresh. A cycle is published once all on probation have submitted, if they're at least two, or else at the timeout, and is always `safe`. It's clean for a channel that submitted and agrees within `pair_tolerance` with every other that did, if there was one. Any other on probation is excluded.
 
@@ -105,9 +109,9 @@ Two channels *agree* if all of their valves match and all of their pressures are
 - The word that a result gives each channel is true of what it did in that cycle. A voted result has at least two that `agreed`, and a safe one has none that `agreed` or was `outvoted`. Words and strikes go by the vote, even if it's held.
 - A channel gets a strike exactly when it's outvoted or is the only one missing. It loses just one when it agrees with a voted result, keeps them all otherwise, and is excluded exactly when they reach the limit. So it can't stay healthy once it has been outvoted `strikes_to_exclude` times more than it has agreed.
 - Two healthy channels that agree with each other by the cycle's rules are never outvoted, and only REMOVE can leave no channel healthy.
-- A submission from a channel that's excluded or out changes nothing. While any channel is healthy, one on probation can change only its own standing and its own waiting values. That leaves out when the timeout comes, which its `ERR down` can put off.
+- A submission from a channel that's excluded or out changes nothing. While any channel is healthy, one on probation can change only its own standing and its own waiting values.
 - A probation starts only by adopting exactly the latest result. Each clean cycle advances it by one, and the channel is back, with no strikes, after exactly `probation_cycles` of them. Values that are judged clean are within `pair_tolerance` of the result, if that's `triple` or `pair`.
-- A probation fails exactly when the channel disagrees with a healthy one, isn't vouched for while none is healthy, skips a cycle or is too late, or when the last healthy channel is removed. Too late means after the cycle's timeout or, if the next cycle has begun by then, after that one's result. With none healthy, it means after the cycle's own result.
+- A probation fails exactly when the channel disagrees with a healthy one, isn't vouched for while none is healthy, skips a cycle or is too late, or when the last healthy channel is removed. Too late means after the cycle's timeout or, if the next cycle has begun by then, after that one's result. With none healthy, it means after the cycle's own result. Otherwise a timeout spares just the probations that it's told have extra time, and its result is the same whoever they are.
 - The voter trips exactly when a safe result after cycle 0 is published with the latch on. Every result then has the safe values, and the trip keeps its number, even with the latch off, until a RESET names it while the latest result is held. No result is held without a trip.
 - REMOVE withdraws the channel's values, and it stays out until RESTORE, which only makes it excluded. So it's counted again only after a whole probation.
 - RESET and RESTORE publish nothing. A result that REMOVE publishes is the safe state unless the other two channels are healthy and agree.
@@ -123,7 +127,8 @@ Two channels *agree* if all of their valves match and all of their pressures are
 - A request that's accepted is read as it was written: its command, its cycle or channel, and for each point the value after that point's name.
 - In a reply, each channel's letter is followed by its own word and its own standing, and each point's name by its own value.
 - No request is altered on its way to the voter. A SUBMIT or an ADOPT can act only for the channel that the client's token names, and only the operator can RESET, REMOVE or RESTORE. An observer changes nothing, and no request can force a timeout.
-- No request but a channel's SUBMIT can start a running timeout afresh, and only after a check that the timeout is waiting for it. That check passes exactly for a first submission that would be counted or judged in that cycle, and so never for a channel that's excluded or out. It passes for any channel that the timeout would call missing.
+- No request but a channel's SUBMIT can get extra time, and only after a check that the timeout is waiting for it. That check passes exactly for a first submission that would be counted or judged in that cycle, and so never for a channel that's excluded or out. It passes for any channel that the timeout would call missing.
+- A SUBMIT starts the cycle's own timeout afresh only after a second check, which passes exactly when its channel is healthy, or is on probation while none is. Any other extra time is noted for the sender alone.
 - Until a client has signed in, its request gets no reply but `ERR denied` or `ERR long`. The proof leaves out the `ERR full` that's sent when the voter has no room at all.
 
 ### Where the proofs stop
@@ -139,7 +144,8 @@ Random runs compare the voter with a plain model, on plants with different point
 - That the server applies each request to the saved voter, and replies with the result that was asked for.
 - That no token is sent, logged or saved, and that no reply depends on another client's token.
 - That other clients, signed in or refused, can't use up a channel's or the operator's connections, and that a refused one gets its error line. Scripts test that on real sockets.
-- That `ERR down` does start the timeout afresh when it should, so that a channel which keeps sending isn't missing. Random faults, and random requests during them, test that on a simulated disk.
+- That `ERR down` does give extra time when it should, so that a channel which keeps sending isn't missing or late, and which probations a timeout is told to spare. Random faults, and random requests during them, test that on a simulated disk.
+- That a probation's `ERR down`, or its SUBMIT that's slow to save, doesn't delay a result while any channel is healthy. Random faults are played with that channel silent and with it sending, and have to end the same for the others. That leaves out their SUBMITs within 0.2 s of the disk's return.
 - When the timeout fires, that one which has stopped starts afresh, and what happens when clients race with it or with each other.
 - That results, standings and trips survive crashes, power failures and a bad disk. That's simulated, apart from real kills with plants of 1,000 points.
 - That data from before there was an operator, or before the config could change, still opens.

@@ -5,13 +5,14 @@ import ./channel { Channel, Cycle }
 // One SUBMIT's try at being saved.
 pub data Attempt { from: Channel, cycle: Cycle, arrived: MonotonicTime }
 
-pub shared port Attempts = Ledger { begin, end, arrived_by, excuse, last_excused }
+pub shared port Attempts = Ledger { begin, end, pending, excuse, last_excused, spare, last_spared }
 
 // Each connection has at most one attempt under way.
 pub type Ledger {
   under_way: Map<u64, Attempt> = Map(),
   last_id: u64 = 0,
   excused_at: MonotonicTime = MonotonicTime.distant_past(),
+  spared_at: [MonotonicTime; 3] = [MonotonicTime.distant_past(); 3],
 }
 
 pub fn Ledger.new() -> Ledger { Ledger {} }
@@ -32,15 +33,21 @@ fn Ledger.end(edit self, id: u64) {
   ended.wake_all()
 }
 
-fn Ledger.arrived_by(self, deadline: MonotonicTime) -> List<Attempt> {
-  @under_way.values().filter(attempt => attempt.arrived <= deadline)
-}
+fn Ledger.pending(self) -> List<Attempt> { @under_way.values() }
 
-pub fn wait_for_those_that_arrived_by(deadline: MonotonicTime) {
-  _ = ended.wait_until(forever, () => Attempts.arrived_by(deadline).is_empty())
+pub fn wait_for_one_to_end(awaited: [Attempt]) {
+  _ = ended.wait_until(forever, () => {
+    pending = Attempts.pending()
+    awaited.any(attempt => not pending.has(attempt))
+  })
 }
 
 // Starts the running timeout afresh. One that starts later isn't affected.
 fn Ledger.excuse(edit self, now: MonotonicTime) { @excused_at = now }
 
 fn Ledger.last_excused(self) -> MonotonicTime { @excused_at }
+
+// Gives one probation a whole timeout from now, and leaves the running timeout as it is.
+fn Ledger.spare(edit self, channel: Channel, now: MonotonicTime) { @spared_at[Int(channel)] = now }
+
+fn Ledger.last_spared(self, channel: Channel) -> MonotonicTime { @spared_at[Int(channel)] }

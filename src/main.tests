@@ -1615,8 +1615,53 @@ test "the next cycle doesn't wait for a probation's extra time, and its result e
   })
 }
 
+test "a probation's extra time is one timeout from its ERR down, or lasts until the next result" {
+  with_server(example_plant, () => {
+    restore_c()
+    (has_next_cycle, time, expected) = each(
+      (false, 1650ms, "C=probation:1/5"),
+      (false, 1750ms, "C=excluded"),
+      (true, 2150ms, "C=probation:1/5"),
+      (true, 2250ms, "C=excluded"),
+    )
+    since = checkpoint()
+    (c, _, _) = tasks.all(
+      () => {
+        expect is_down_at(since, 700ms, "C")
+        submit_at(since, time, "C")
+      },
+      () => {
+        expect submit_at(since, 0s, "A").came_at(1s)
+        if has_next_cycle { expect submit_at(since, 1.2s, "A", 3).came_at(2.2s) }
+      },
+      () => fail_writes(since, 600ms, 800ms),
+    )
+
+    expect c.lines[0] == without_b and c.lines[1].ends_with(expected)
+  })
+}
+
+test "a probation that has extra time at a restart gets a whole timeout again" {
+  with_server(example_plant, () => {
+    restore_c()
+    since = checkpoint()
+    _ = tasks.all(
+      () => submit_at(since, 0s, "A"),
+      () => { expect is_down_at(since, 700ms, "C") },
+      () => fail_writes(since, 600ms, 800ms),
+    )
+
+    scenarios.power_loss()
+    scenarios.wait(1m)
+    start([])
+    expect send("newcomer", "HELLO {token("observer")}").contains("C=probation:0/5")
+    scenarios.wait(1s)
+    expect send("newcomer", "STATUS").contains("C=excluded")
+  })
+}
+
 // A submits for cycle 2, and the disk fails for a while. B, which is healthy or on probation,
-// submits in time or late, and again 0.8 s after each ERR down.
+// submits in time or late, and again each `b_period` for as long as it gets ERR down.
 data Mishap {
   fault: DiskFault,
   from: Duration,
@@ -1624,6 +1669,11 @@ data Mishap {
   b_is_healthy: Bool,
   b_sends_at: Duration,
 }
+
+const b_period = 800ms
+
+// While writes are failing, the store tries the disk only this often, whoever's write it's for.
+const store_pause = 100ms
 
 // A's reply, and the standings once all is quiet.
 data Aftermath { heard: Heard, standing: Text }
@@ -1642,8 +1692,8 @@ fn Mishap.play(self, c_does: fn(Checkpoint)) -> Aftermath {
       () => c_does(since),
       () => submit_at(since, 0s, "A"),
       () => {
-        sleep_until(since, @b_sends_at)
-        keep_submitting("B", 2, 800ms)
+        var time = @b_sends_at
+        while is_down_at(since, time, "B") { time += b_period }
       },
       () => fail_writes(since, @from, @until, @fault),
     )
@@ -1665,12 +1715,18 @@ test "a probation's ERR down gives time to it, and changes nothing for anyone el
   (b_is_healthy, c_persists) = (each(true, false), each(true, false))
   c_sends_at = 100ms + 1ms * rng.below(800)
   c_gap = 200ms + 1ms * rng.below(700)
-  mishap = Mishap {
+  var mishap = Mishap {
     fault: if rng.below(3) == 0 { :full } else { :error },
     from: c_sends_at - 50ms,
     until: c_sends_at + 100ms + 1ms * rng.below([200, 2500][rng.below(2)]),
     b_is_healthy,
-    b_sends_at: 1ms * rng.below(2500),
+    b_sends_at: 25ms + 50ms * rng.below(50),
+  }
+
+  // Just as the disk comes back, it's the store's pause that decides whether B gets ERR down.
+  while (mishap.until - mishap.b_sends_at + 2 * store_pause).ms().floor_mod(b_period.ms())
+      < 4 * store_pause.ms() {
+    mishap.until += store_pause
   }
 
   silent = mishap.play(_ => {})
@@ -1683,7 +1739,8 @@ test "a probation's ERR down gives time to it, and changes nothing for anyone el
   })
 
   expect sending.heard.lines.map(apart_from_c) == silent.heard.lines.map(apart_from_c)
-  expect (sending.heard.at - silent.heard.at).ms().abs() < 50
+  leeway = if mishap.until + store_pause > 1s { 50ms + store_pause } else { 50ms }
+  expect (sending.heard.at - silent.heard.at).ms().abs() < leeway.ms()
   expect apart_from_c(sending.standing) == apart_from_c(silent.standing)
   expect sending.standing.contains(if c_persists { "C=probation:1/5" } else { "C=excluded" })
 }

@@ -21,15 +21,29 @@ pub fn run(timeout: Duration) {
   }
 }
 
-// Saves a SUBMIT. If that fails for one that the running timeout was waiting for, the timeout
-// starts afresh, so that the channel isn't blamed for the voter's disk.
+// Saves a SUBMIT. If that fails for one that the running timeout was waiting for, the channel gets
+// a whole timeout again, so that it isn't blamed for the voter's disk.
 pub fn allow_for<E>(from: Channel, cycle: Cycle, save: fn() fails E | error.Error) {
-  claim before Attempts.excuse(_) { last Voter.is_waiting_for(_, from, cycle) returned true }
+  // **No influence.** Only a channel that the result may wait for puts off the cycle's own timeout.
+  claim before Attempts.excuse(_) {
+    last Voter.is_waiting_for(_, from, cycle) returned true
+      and last Voter.can_hold_up(_, from) returned true
+  }
+
+  claim before Attempts.spare(spared, _) {
+    spared == from and last Voter.is_waiting_for(_, from, cycle) returned true
+  }
 
   _under_way = Attempts.begin(Attempt { from, cycle, arrived: Clock.monotonic() })
   save() catch error.Error(failure) {
-    if state.database.state().current().is_waiting_for(from, cycle) {
-      Attempts.excuse(Clock.monotonic())
+    saved = state.database.state()
+    if saved.current().is_waiting_for(from, cycle) {
+      now = Clock.monotonic()
+      if saved.current().can_hold_up(from) {
+        Attempts.excuse(now)
+      } else {
+        Attempts.spare(from, now)
+      }
     }
 
     fail failure
@@ -42,34 +56,47 @@ fn time_next_cycle(timeout: Duration) {
   var since = Clock.monotonic(), has_logged = false
   loop {
     deadline = since + timeout
-    is_over = state.wait_until(deadline - Clock.monotonic(), voter => countdown(voter) != started)
-    if is_over or is_ending() { return }
+    if started.ends_by(deadline) or is_ending() { return }
 
     if Attempts.last_excused() > since {
       since = Attempts.last_excused()
       continue
     }
 
-    try_to_end(started, deadline) catch e {
+    try_to_end(started, deadline, timeout) catch e {
       if not has_logged { Log.line("can't end a late cycle: {e}") }
       has_logged = true
-      _ = tasks.sleep(retry_delay)
+      _ = started.ends_by(Clock.monotonic() + retry_delay)
     }
   }
 }
 
-// A SUBMIT that came in time may yet be saved or get ERR down. While the voter lacks one, this ends
-// nothing, and returns once that's settled.
-fn try_to_end(started: Countdown, deadline: MonotonicTime) {
-  in_time = Attempts.arrived_by(deadline)
+// Times out all who have no time left, and returns once there may be more to do.
+//
+// A SUBMIT that came in time may yet be saved or get ERR down. Until that's settled, it holds up
+// the result if its channel can, and otherwise just keeps its own probation going.
+fn try_to_end(started: Countdown, deadline: MonotonicTime, timeout: Duration) {
+  now = Clock.monotonic()
+  own_deadlines = Channel.all.map(channel => max(deadline, Attempts.last_spared(channel) + timeout))
+  in_time =
+    Attempts.pending().filter(attempt => attempt.arrived <= own_deadlines[Int(attempt.from)])
   state.change_voter(voter => {
-    is_unsettled = in_time.any(attempt => voter.is_waiting_for(attempt.from, attempt.cycle))
+    unsettled = in_time
+      .filter(attempt => voter.is_waiting_for(attempt.from, attempt.cycle))
+      .map(attempt => attempt.from)
 
     // A change that isn't on disk yet may have stopped the clock.
-    if countdown(voter) == started and not is_unsettled { voter.time_out(started.cycle) }
+    if countdown(voter) == started and not unsettled.any(channel => voter.can_hold_up(channel)) {
+      with_time_left = Channel.all.filter(channel => own_deadlines[Int(channel)] > now)
+      voter.time_out(started.cycle, spared: unsettled + with_time_left)
+    }
   })
 
-  attempts.wait_for_those_that_arrived_by(deadline)
+  next_look = own_deadlines.filter(own => own > now).min() else (now + retry_delay)
+  _ = tasks.cancel_when(
+    () => started.ends_by(next_look),
+    () => attempts.wait_for_one_to_end(in_time),
+  )
 }
 
 // A cycle's clock can stop and start again between two looks, so its number alone won't do.
@@ -77,6 +104,11 @@ data Countdown { cycle: Cycle, earlier_stops: u64 }
 
 fn countdown(voter: Voter) -> Countdown? {
   Countdown { cycle: try voter.awaited_cycle(), earlier_stops: voter.clock_stops }
+}
+
+// Waits until this is no longer the countdown that's running. Returns false if `time` comes first.
+fn Countdown.ends_by(self, time: MonotonicTime) -> Bool {
+  state.wait_until(time - Clock.monotonic(), voter => countdown(voter) != self)
 }
 
 // A shutdown turns channels away, so it leaves the open cycle for the next start.

@@ -42,3 +42,51 @@ test "a timeout waits for a SUBMIT that came in time and would count, and for no
       == if sender is :c { :agreed } else { :missing }
   }
 }
+
+// C is on probation, and its SUBMIT comes at 0.9 s and takes 5 s to be saved or to fail.
+test "a probation's SUBMIT that's still being saved holds up no result, and isn't late" {
+  (is_lost, has_next_cycle) = (each(false, true), each(false, true))
+  with saved_state.Store = saved_state_disk.open_in(database, "data") {
+    expect database.change(rules.no_caller(), (saved, _) => saved.set_up(small_plant()))
+    state.change_voter(voter => {
+      voter.remove(:c)
+      voter.restore(:c)
+      voter.adopt(:c, 0, voter.latest.outcome.values)
+    })
+
+    save(:a)
+    _ = tasks.cancel_when(
+      () => tasks.all(
+        () => {
+          _ = tasks.sleep(900ms)
+          allow_for(:c, 1, () => {
+            _ = tasks.sleep(5s)
+            if is_lost { fail error.new(503, "the disk failed") }
+            save(:c)
+          }) catch _ {
+            _ = tasks.sleep(990ms)
+            save(:c)
+          }
+        },
+        () => {
+          expect_result_after_a_second(1)
+          if has_next_cycle {
+            _ = tasks.sleep(30ms)
+            state.change_voter(voter => voter.submit(:a, Ballot { cycle: 2, values: reading(50) }))
+            expect_result_after_a_second(2)
+          }
+        },
+      ),
+      () => run(1s),
+    )
+
+    expect database.state().current().seat(:c).standing
+      == if has_next_cycle { :excluded } else { :probation(1, 2) }
+  }
+}
+
+fn expect_result_after_a_second(cycle: Cycle) {
+  since = Clock.monotonic()
+  expect state.wait_until(forever, voter => voter.latest.cycle == cycle)
+  expect 1s <= Clock.monotonic() - since < 1010ms
+}

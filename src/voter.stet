@@ -395,6 +395,18 @@ pub fn Voter.is_waiting_for(self, channel: Channel, cycle: Cycle) -> Bool {
   is_due and seat.ballot is none and @awaited_cycle() == cycle
 }
 
+// Whether a result may wait for this channel.
+pub fn Voter.can_hold_up(self, channel: Channel) -> Bool {
+  claim never panics
+  claim result == sets_pace(@seats, @seat(channel))
+
+  match @seat(channel).standing {
+    :healthy(_) => true
+    :probation(_, _) => not has_healthy(@seats)
+    :excluded | :out => false
+  }
+}
+
 // Stops waiting for a cycle's missing ballots, unless they've arrived since the time ran out. A
 // probation that's `spared` may still send its own, to be judged late, but the result doesn't wait.
 pub fn Voter.time_out(edit self, cycle: Cycle, spared: [Channel] = []) {
@@ -426,9 +438,9 @@ pub fn Voter.time_out(edit self, cycle: Cycle, spared: [Channel] = []) {
     publishes or (cycle == old @latest.cycle and ballots.size == 0 and not old @was_stopped)
 
   // Standings change only by the rules for probation and for strikes.
-  claim every channel: Channel {
-    timed_out = if is_over and not spared.has(channel) { some(cycle) } else { none }
-    is_earned(self, old @seats, Int(channel), timed_out)
+  claim every i in 0..3 {
+    timed_out = if is_over and not spared.has(Channel.all[i]) { some(cycle) } else { none }
+    is_earned(self, old @seats, i, timed_out)
   }
 
   claim every i in 0..3 {
