@@ -1744,3 +1744,20 @@ test "a probation's ERR down gives time to it, and changes nothing for anyone el
   expect apart_from_c(sending.standing) == apart_from_c(silent.standing)
   expect sending.standing.contains(if c_persists { "C=probation:1/5" } else { "C=excluded" })
 }
+
+test "a late SUBMIT can't overtake a timeout that a probation's failed write has slowed" {
+  mishap = Mishap {
+    fault: :error,
+    from: 600ms,
+    until: 990ms,
+    b_is_healthy: true,
+    b_sends_at: 1010ms + 20ms * each(0..6),
+  }
+
+  c_sends_at = each(920ms, 950ms, 980ms)
+  aftermath =
+    mishap.play(since => for time in [650ms, c_sends_at] { expect is_down_at(since, time, "C") })
+
+  expect aftermath.heard.lines == tripped_with("probation:0/5")
+  expect 1s <= aftermath.heard.at < 1.2s
+}
