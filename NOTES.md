@@ -35,6 +35,7 @@
 - While any channel is healthy, one probation's extra time does nothing for another probation.
 - While any channel is healthy, a result doesn't wait for a probation's SUBMIT that's still being saved at the timeout. That SUBMIT still counts as in time.
 - A waiting SUBMIT gives up with `ERR pending` at its usual time, even if the timeout has been put off.
+- A late SUBMIT that arrives while its cycle's timeout is being saved waits for that, and counts only if the cycle is still open afterward.
 - If a timeout runs out while the disk is down, the cycle ends as soon as that can be saved. Until then, a SUBMIT can still count, or get `ERR down` and a whole timeout with it.
 - After the disk has been full, the voter may refuse writes for up to a second more.
 - Cycle numbers count up from 1, and never skip.

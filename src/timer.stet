@@ -35,6 +35,7 @@ pub fn allow_for<E>(from: Channel, cycle: Cycle, save: fn() fails E | error.Erro
   }
 
   _under_way = Attempts.begin(Attempt { from, cycle, arrived: Clock.monotonic() })
+  attempts.wait_while_closing(cycle)
   save() catch error.Error(failure) {
     saved = state.database.state()
     if saved.current().is_waiting_for(from, cycle) {
@@ -72,14 +73,25 @@ fn time_next_cycle(timeout: Duration) {
 }
 
 // Times out all who have no time left, and returns once there may be more to do.
-//
-// A SUBMIT that came in time may yet be saved or get ERR down. Until that's settled, it holds up
-// the result if its channel can, and otherwise just keeps its own probation going.
 fn try_to_end(started: Countdown, deadline: MonotonicTime, timeout: Duration) {
   now = Clock.monotonic()
   own_deadlines = Channel.all.map(channel => max(deadline, Attempts.last_spared(channel) + timeout))
+  with_time_left = Channel.all.filter(channel => own_deadlines[Int(channel)] > now)
   in_time =
     Attempts.pending().filter(attempt => attempt.arrived <= own_deadlines[Int(attempt.from)])
+  save_timeout(started, with_time_left, in_time)
+
+  next_look = own_deadlines.filter(own => own > now).min() else (now + retry_delay)
+  _ = tasks.cancel_when(
+    () => started.ends_by(next_look),
+    () => attempts.wait_for_one_to_end(in_time),
+  )
+}
+
+// A SUBMIT that came in time may yet be saved or get ERR down. Until that's settled, it holds up
+// the result if its channel can, and otherwise just keeps its own probation going.
+fn save_timeout(started: Countdown, with_time_left: [Channel], in_time: [Attempt]) {
+  _closing = Attempts.begin_closing(started.cycle)
   state.change_voter(voter => {
     unsettled = in_time
       .filter(attempt => voter.is_waiting_for(attempt.from, attempt.cycle))
@@ -87,16 +99,9 @@ fn try_to_end(started: Countdown, deadline: MonotonicTime, timeout: Duration) {
 
     // A change that isn't on disk yet may have stopped the clock.
     if countdown(voter) == started and not unsettled.any(channel => voter.can_hold_up(channel)) {
-      with_time_left = Channel.all.filter(channel => own_deadlines[Int(channel)] > now)
       voter.time_out(started.cycle, spared: unsettled + with_time_left)
     }
   })
-
-  next_look = own_deadlines.filter(own => own > now).min() else (now + retry_delay)
-  _ = tasks.cancel_when(
-    () => started.ends_by(next_look),
-    () => attempts.wait_for_one_to_end(in_time),
-  )
 }
 
 // A cycle's clock can stop and start again between two looks, so its number alone won't do.
