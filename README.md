@@ -145,7 +145,7 @@ Random runs compare the voter with a plain model, on plants with different point
 - That no token is sent, logged or saved, and that no reply depends on another client's token.
 - That other clients, signed in or refused, can't use up a channel's or the operator's connections, and that a refused one gets its error line. Scripts test that on real sockets.
 - That `ERR down` does give extra time when it should, so that a channel which keeps sending isn't missing or late, and which probations a timeout is told to spare. Random faults, and random requests during them, test that on a simulated disk.
-- That a probation's `ERR down`, or its SUBMIT that's slow to save, doesn't delay a result while any channel is healthy. Random faults are played with that channel silent and with it sending, and have to end the same for the others. That leaves out their SUBMITs within 0.2 s of the disk's return.
+- That a probation's `ERR down`, or its SUBMIT that's slow to save, doesn't put off a timeout while any channel is healthy. Random faults are played with that channel silent and with it sending, and have to end the same for the others, apart from the 0.1 s that a failed write can cost. They leave out a SUBMIT from the others within 0.2 s of the disk's return.
 - When the timeout fires, that a late SUBMIT can't overtake it as it's saved, that one which has stopped starts afresh, and what happens when clients race with it or with each other.
 - That results, standings and trips survive crashes, power failures and a bad disk. That's simulated, apart from real kills with plants of 1,000 points.
 - That data from before there was an operator, or before the config could change, still opens.
