@@ -12,7 +12,7 @@ A TCP server for bench-testing three redundant controllers, on channels A, B and
 - **--timeout** is how long a cycle waits after its first healthy submission or, with no healthy channel, its first on probation. Make it longer than the controllers' period, so that one which runs early can't make the others late.
 
 ### Changing the config
-At any start, you may switch `latch` on or off, and raise or lower any pressure's `tolerance` and `pair_tolerance`. The run goes on from the same cycle, with its standings and the open cycle's submissions. Whatever is voted or judged from then on goes by the new settings, including the open cycle and a late submission on probation. Switching the latch on trips nothing by itself, and **switching it off doesn't end a trip,** which still takes a RESET.
+At any start, you may switch `latch` on or off, and raise or lower any pressure's `tolerance` and `pair_tolerance`. The run goes on from the same cycle, with its standings and the open cycle's submissions. Whatever is voted or judged from then on goes by the new settings, including the open cycle and a late submission on probation. Switching the latch on trips nothing by itself, and **switching it off doesn't end a trip,** which still takes a RESET, and so an operator's token.
 
 With any other difference, the voter exits with 2 and leaves the run as it was. That means a point that's added, dropped, renamed or moved, a safe value, `strikes_to_exclude` or `probation_cycles`.
 
@@ -74,17 +74,17 @@ A client that has been refused can't keep a channel or the operator out, whateve
 Wrong tokens from a public address also hold up any token of under 16 bytes from that address, so use tokens as long as those above.
 
 ## The rules
-Two channels *agree* if all of their valves match and all of their pressures are within tolerance. A cycle is published as soon as every healthy channel has submitted, or else at the timeout.
+Two channels *agree* if all of their valves match and all of their pressures are within tolerance. Cycles count up from 1, and never skip. Each is published as soon as every healthy channel has submitted, or else at the timeout.
 
 | Healthy submissions | They need | The result |
 |-|-|-|
 | Three | Some two to agree within `tolerance` | Each pressure's middle value, and each valve's majority |
 | Two | To agree within the stricter `pair_tolerance` | Halfway between them, rounded down |
-| Fewer, or no agreement | | The safe state |
+| Fewer, or no agreement | | The safe state, for every point |
 
 **Exclusion.** A healthy channel gets a strike when it doesn't agree with a voted result, or when it's the only one missing. A cycle in which it agrees takes one off. At `strikes_to_exclude`, it's excluded.
 
-**Probation.** An excluded controller takes on the values in STATE, and sends them back with ADOPT. For each of the next `probation_cycles` cycles, it has to agree within `pair_tolerance` with every healthy channel that submitted. It's then healthy again. One bad or missed cycle excludes it, and it has to adopt again.
+**Probation.** An excluded controller takes on the values in STATE, and sends them back with ADOPT before the next result. After `ERR stale`, it asks for STATUS and tries again. For each of the next `probation_cycles` cycles, it has to agree within `pair_tolerance` with every healthy channel that submitted. It's then healthy again. One bad or missed cycle excludes it, and it has to adopt again.
 
 **Trips.** With `latch`, any `safe` result after cycle 0 trips the voter. Every result, and STATE, then has the safe values, and a cycle that would have been `triple` or `pair` is `held`. The channels' words, strikes and probations go on as usual. While the latest result is `held`, RESET clears the trip for later results.
 
@@ -98,7 +98,7 @@ Any failed write, even a probation's, can hold up the next one by 0.1 s.
 
 **With no healthy channel,** those on probation vouch for each other. Removing the last healthy one ends every probation, so they have to adopt afresh. A cycle is published once all on probation have submitted, if they're at least two, or else at the timeout, and is always `safe`. It's clean for a channel that submitted and agrees within `pair_tolerance` with every other that did, if there was one. Any other on probation is excluded.
 
-[NOTES.md](NOTES.md) has the finer points, and the questions that are still open.
+[NOTES.md](NOTES.md) has the rules that must always hold, and the finer points.
 
 ## What's proved
 **The voter's decisions,** for any plant and any order of requests, timeouts and changes of config, until the cycle numbers run out (see below).
