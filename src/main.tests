@@ -6,59 +6,14 @@ import server/scenarios {
 }
 import ./bench { Bench, mixed_setup, random_setup }
 import ./model { Model, Setup, Step, labels }
+import ./scenes/harness {
+  all_agreed, all_healthy, arguments, ask, clients, example_plant, exchange, first_line, flowing,
+  latching_plant, latest_result, post, receive, reply_lag, restart_after, run_cycle, safe, send,
+  short_plant, sleep_until, status, submit_together, token, tokens_setting, tuned, unvoted,
+  with_server,
+}
 
 with scenarios
-
-const plant_json = """
-  \{
-    "pressures": [\{"name": "p", "tolerance": 2, "pair_tolerance": 1, "safe": 0}],
-    "valves": [\{"name": "v", "safe": "closed"}],
-    "strikes_to_exclude": 2,
-    "probation_cycles": 2
-  }
-  """
-
-const arguments = "--listen 127.0.0.1:8090 --config plant.json"
-const clients = ["A", "B", "C", "observer", "operator"]
-
-fn token(name: Str) -> Text { "the-secret-token-of-{name}" }
-
-fn tokens_setting(names: [Str]) -> Text {
-  "TOKENS=" + names.map(name => "{name}:{token(name)}").join(",")
-}
-
-// Runs a scenario in which each of `clients` has signed in on a connection with its own name.
-fn with_server(config: Str = plant_json, scenario: fn()) {
-  scenarios.run(
-    main,
-    settings: arguments.words().list() + [tokens_setting(clients)[..]],
-    files: [("plant.json", config)],
-    () => {
-      sign_in_all()
-      scenario()
-    },
-  )
-}
-
-fn sign_in_all() {
-  for name in clients {
-    expect send(name, "HELLO {token(name)}").starts_with("RESULT ")
-  }
-}
-
-// Sends a request on the named connection, which stays open. Returns the reply, which is empty if
-// there wasn't one.
-fn send(connection: Str, request: Str) -> Text {
-  write_bytes(connection, "{request}\n", 10s).bytes().utf8_lossy().trim_end()
-}
-
-// Sends a request without waiting for its reply.
-fn post(connection: Str, request: Str) { _ = write_bytes(connection, "{request}\n", 10ms) }
-
-fn first_line(reply: Str) -> Text { reply.cut('\n').0 }
-
-// Returns the latest result as a new client sees it.
-fn latest_result() -> Text { first_line(send("newcomer", "HELLO {token("observer")}")) }
 
 test "a new voter starts in the safe state" {
   with_server(() => {
@@ -70,11 +25,6 @@ test "a new voter starts in the safe state" {
     expect send("A", "RESULT 1") == "ERR pending"
     expect send("A", "RESULT -1") == "ERR syntax"
   })
-}
-
-// Has A, B and C submit these values at the same time, and returns their replies.
-fn submit_together(cycle: Int, values: [Str]) -> List<Text> {
-  tasks.map_index(values.size, i => send(clients[i], "SUBMIT {cycle} {values[i]}"))
 }
 
 test "channels that submit at once all get the same result" {
@@ -400,7 +350,7 @@ test "the voter won't start on a bad config, or on another config's data" {
       (`"safe": 0`, `"safe": 1`, "another config"),
       (`"closed"`, `"open"`, "another config"),
     )
-    write_file("plant.json", plant_json.replace(from, to))
+    write_file("plant.json", short_plant.replace(from, to))
     ended = run_command(arguments)
     expect ended.exit_code == 2
     expect ended.stderr.contains(complaint)
@@ -516,10 +466,7 @@ type Trial { model: Model, bench: Bench, waiters: List<Waiter> = [], connection_
 
 // This is longer than all of a trial's requests take, so it passes only when a step says so.
 const trial_timeout = 1m
-
-fn exchange(connection: Str, bytes: Str) -> Text {
-  write_bytes(connection, bytes, 20ms).bytes().utf8_lossy()
-}
+const trial_options = "--timeout 1m"
 
 // Each request has a connection of its own, since an earlier one may still be waiting.
 fn Trial.connect(edit self, name: Str) -> Text {
@@ -614,29 +561,21 @@ fn compare_server(
   statuses
 }
 
-fn with_plant(setup: Setup, scenario: fn()) {
-  scenarios.run(
-    main,
-    settings: "{arguments} --timeout {trial_timeout}".words().list()
-      + [tokens_setting(clients)[..]],
-    files: [("plant.json", setup.config())],
-    scenario,
-  )
-}
-
 test "the server agrees with the model on any plant" (plant_seed: u64, seed: u64) {
   set_time_limit(120s)
   (has_operator, latch) = each((false, false), (true, false), (true, true))
   setup = random_setup(plant_seed, latch)
-  with_plant(setup, () => { _ = compare_server(setup, seed, has_operator, 2) })
+  with_server(setup.config(), trial_options, signs_in: false, () => {
+    _ = compare_server(setup, seed, has_operator, 2)
+  })
 }
 
 test "the server agrees with the model through exclusions, probations and power failures" {
   set_time_limit(120s)
-  with_plant(mixed_setup(), () => {
+  with_server(mixed_setup().config(), trial_options, signs_in: false, () => {
     statuses = compare_server(mixed_setup(), 1, has_operator: false, 20)
     for words in ["suspect:3/4", "excluded", "probation:2/3", "pair", "safe"] {
-      expect statuses.any(status => status.contains(words))
+      expect statuses.any(reply => reply.contains(words))
     }
   })
 }
@@ -644,63 +583,37 @@ test "the server agrees with the model through exclusions, probations and power 
 test "the server agrees with the model through trips, removals and power failures" {
   set_time_limit(120s)
   setup = Setup { ..mixed_setup(), latch: true }
-  with_plant(setup, () => {
+  with_server(setup.config(), trial_options, signs_in: false, () => {
     statuses = compare_server(setup, 1, has_operator: true, 20)
     for words in ["tripped=", "held", "pair", "A=out ", "A=ignored B=ignored C=ignored"] {
-      expect statuses.any(status => status.contains(words))
+      expect statuses.any(reply => reply.contains(words))
     }
   })
 }
 
 test "the server agrees with the model when each start has another config" {
   set_time_limit(120s)
-  with_plant(mixed_setup(), () => {
+  with_server(mixed_setup().config(), trial_options, signs_in: false, () => {
     statuses = compare_server(mixed_setup(), 1, has_operator: true, 20, retunes: true)
     for words in ["triple", "pair", "held", "probation"] {
-      expect statuses.any(status => status.contains(words))
+      expect statuses.any(reply => reply.contains(words))
     }
   })
 }
 
 // ## The operator, on the example plant
 
-const example_plant: Str = embed "../plant.json"
-const latching_plant = example_plant.replace(`"valves"`, `"latch": true, "valves"`)
-const safe = "separator=0 inlet=closed blowdown=open"
-
-fn flowing(separator: Str) -> Text { "separator={separator} inlet=open blowdown=closed" }
-
-// Has A, B and C submit these pressures at the same time, and returns the lines of STATUS
-// afterward. A channel whose pressure is "-" stays silent.
-fn run_cycle(cycle: Int, pressures: Str) -> List<Text> {
-  given = pressures.words().list()
-  senders = [0, 1, 2].filter(i => given[i] != "-")
-  replies = tasks.map(senders, i => send(clients[i], "SUBMIT {cycle} {flowing(given[i])}"))
-  status = operate("STATUS")
-  expect replies.all(reply => first_line(reply) == status[0])
-  status
-}
-
-fn operate(request: Str) -> List<Text> { send("operator", request).lines().map(line => "{line}") }
-
-fn restart_after(stop: fn()) {
-  stop()
-  start([])
-  for name in clients { scenarios.close(name) }
-  sign_in_all()
-}
-
 test "a safe result trips a latching voter until that very trip is reset" {
   with_server(latching_plant, () => {
     agreed = "A=agreed B=agreed C=agreed"
-    expect operate("RESET 0") == ["ERR stale"]
+    expect ask("operator", "RESET 0") == ["ERR stale"]
     expect run_cycle(1, "50 50.2 50.1")[0] == "RESULT 1 triple {agreed} {flowing("50.1")}"
     expect run_cycle(2, "50 55 60") == [
       "RESULT 2 safe A=unconfirmed B=unconfirmed C=unconfirmed {safe}",
       "STANDING A=healthy B=healthy C=healthy tripped=2",
       "STATE 2 {safe}",
     ]
-    expect operate("RESET 2") == ["ERR unsafe"]
+    expect ask("operator", "RESET 2") == ["ERR unsafe"]
 
     held = run_cycle(3, "50 50.2 58")
     expect held == [
@@ -709,12 +622,13 @@ test "a safe result trips a latching voter until that very trip is reset" {
       "STATE 3 {safe}",
     ]
     restart_after(() => scenarios.kill())
-    expect operate("STATUS") == held
-    expect operate("RESET 3") == ["ERR stale"]
+    expect status() == held
+    expect ask("operator", "RESET 3") == ["ERR stale"]
     expect send("A", "RESET 2") == "ERR forbidden"
-    expect operate("RESET 2") == [held[0], "STANDING A=healthy B=healthy C=suspect:1/3", held[2]]
+    expect ask("operator", "RESET 2")
+      == [held[0], "STANDING A=healthy B=healthy C=suspect:1/3", held[2]]
     expect run_cycle(4, "50 50 50")[0] == "RESULT 4 triple {agreed} {flowing("50")}"
-    expect operate("RESULT 3")[0] == held[0]
+    expect ask("operator", "RESULT 3")[0] == held[0]
 
     // A repeat of that RESET doesn't clear the next trip.
     for cycle in 5..=6 {
@@ -723,7 +637,7 @@ test "a safe result trips a latching voter until that very trip is reset" {
 
     expect run_cycle(7, "50 50 50")[..2]
       == ["RESULT 7 held {agreed} {safe}", "STANDING A=healthy B=healthy C=healthy tripped=5"]
-    expect operate("RESET 2") == ["ERR stale"]
+    expect ask("operator", "RESET 2") == ["ERR stale"]
     expect run_cycle(8, "50 50 50")[0] == "RESULT 8 held {agreed} {safe}"
   })
 }
@@ -736,8 +650,7 @@ test "a RESET that races a safe result leaves the voter tripped" {
     post("B", "SUBMIT 3 {flowing("55")}")
     requests: List<(Str, Text)> = [("operator", "RESET 1"), ("C", "SUBMIT 3 {flowing("60")}")]
     replies = simulate(only: [], () => tasks.map(requests, ((name, line)) => send(name, line)))
-    expect operate("STATUS")[1]
-      .ends_with(if replies[0] == "ERR unsafe" { "tripped=1" } else { "tripped=3" })
+    expect status()[1].ends_with(if replies[0] == "ERR unsafe" { "tripped=1" } else { "tripped=3" })
   })
 }
 
@@ -747,16 +660,11 @@ const without_c: List<Text> = [
   "STATE 1 {flowing("50.1")}",
 ]
 
-// Returns the reply to a request that was posted.
-fn receive(connection: Str) -> Text {
-  write_bytes(connection, "", 10s).bytes().utf8_lossy().trim_end()
-}
-
 test "a removed channel isn't counted until it's restored and has passed a whole probation" {
   with_server(example_plant, () => {
     post("C", "SUBMIT 1 {flowing("50.4")}")
     post("A", "SUBMIT 1 {flowing("50")}")
-    expect operate("REMOVE C")[0].starts_with("RESULT 0 ")
+    expect ask("operator", "REMOVE C")[0].starts_with("RESULT 0 ")
     expect send("B", "SUBMIT 1 {flowing("50.2")}") == without_c.join("\n")
     for name in ["A", "C"] { expect receive(name) == without_c.join("\n") }
 
@@ -767,7 +675,7 @@ test "a removed channel isn't counted until it's restored and has passed a whole
 
     restart_after(() => scenarios.power_loss())
     expect send("C", adoption) == "ERR out"
-    expect operate("RESTORE C")[1] == "STANDING A=healthy B=healthy C=excluded"
+    expect ask("operator", "RESTORE C")[1] == "STANDING A=healthy B=healthy C=excluded"
     expect send("C", adoption).contains("C=probation:0/5")
 
     for cycle in 2..=6 {
@@ -775,7 +683,7 @@ test "a removed channel isn't counted until it's restored and has passed a whole
         == "RESULT {cycle} pair A=agreed B=agreed C=ignored {flowing("50")}"
     }
 
-    expect operate("STATUS")[1] == "STANDING A=healthy B=healthy C=healthy"
+    expect status()[1] == "STANDING A=healthy B=healthy C=healthy"
     expect run_cycle(7, "50 50 50")[0].starts_with("RESULT 7 triple ")
   })
 }
@@ -784,11 +692,11 @@ test "REMOVE publishes a cycle that it completes, and stops the timeout of one t
   with_server(example_plant, () => {
     post("A", "SUBMIT 1 {flowing("50")}")
     post("B", "SUBMIT 1 {flowing("50.2")}")
-    for line in ["REMOVE C", "REMOVE C", "RESTORE A"] { expect operate(line) == without_c }
+    for line in ["REMOVE C", "REMOVE C", "RESTORE A"] { expect ask("operator", line) == without_c }
     for name in ["A", "B"] { expect receive(name) == without_c.join("\n") }
 
     post("A", "SUBMIT 2 {flowing("50")}")
-    expect operate("REMOVE A")[0] == without_c[0]
+    expect ask("operator", "REMOVE A")[0] == without_c[0]
     expect receive("A") == "ERR pending"
     since = checkpoint()
     expect first_line(send("B", "SUBMIT 2 {flowing("50")}"))
@@ -803,7 +711,7 @@ test "a timeout runs on after a REMOVE that leaves a healthy submission" {
     post("A", "SUBMIT 1 p=50 v=open")
     scenarios.wait(400ms)
     post("B", "SUBMIT 1 p=50 v=open")
-    _ = operate("REMOVE A")
+    _ = ask("operator", "REMOVE A")
     expect receive("A").starts_with("RESULT 1 safe A=ignored B=unconfirmed C=missing ")
     expect 1000 <= checkpoint().at - since.at < 1200
   })
@@ -811,14 +719,14 @@ test "a timeout runs on after a REMOVE that leaves a healthy submission" {
 
 test "only the operator may give its commands, and a refusal changes nothing" {
   with_server(example_plant, () => {
-    before = operate("REMOVE C").join("\n")
+    before = ask("operator", "REMOVE C").join("\n")
     for name in ["A", "C", "observer"] {
       for line in ["REMOVE B", "RESTORE C", "RESET 1"] {
         expect send(name, line) == "ERR forbidden"
       }
     }
 
-    expect operate("SUBMIT 1 {flowing("50")}") == ["ERR forbidden"]
+    expect ask("operator", "SUBMIT 1 {flowing("50")}") == ["ERR forbidden"]
     for name in clients {
       for line in ["REMOVE D", "REMOVE a", "RESTORE", "RESET x"] {
         expect send(name, line) == "ERR syntax"
@@ -829,14 +737,12 @@ test "only the operator may give its commands, and a refusal changes nothing" {
   })
 }
 
-const unvoted = "safe A=ignored B=ignored C=ignored {safe}"
-
 // Leaves A as the last healthy channel, removes it, and has B and C adopt cycle 6.
 fn remove_last_healthy() {
   for cycle in 1..=3 { _ = run_cycle(cycle, "50 50 60") }
   for cycle in 4..=6 { _ = run_cycle(cycle, "50 - -") }
   expect send("B", "ADOPT 6 {safe}").contains("A=healthy B=probation:0/5 C=excluded")
-  expect operate("REMOVE A")[1] == "STANDING A=out B=excluded C=excluded"
+  expect ask("operator", "REMOVE A")[1] == "STANDING A=out B=excluded C=excluded"
   for name in ["B", "C"] {
     expect send(name, "ADOPT 6 {safe}").contains("{name}=probation:0/5")
   }
@@ -894,7 +800,7 @@ test "a late probation has until the next result, even if a REMOVE stops that cy
     _ = send("C", "ADOPT 2 p=51 v=open")
     _ = submit_together(3, ["p=50 v=open", "p=50 v=open"])
     post("A", "SUBMIT 4 p=50 v=open")
-    _ = operate("REMOVE A")
+    _ = ask("operator", "REMOVE A")
     scenarios.wait(1m)
     expect send("C", "SUBMIT 3 p=50 v=open").contains("C=probation:1/2")
   })
@@ -927,11 +833,11 @@ test "a repeated REMOVE isn't answered until the first is saved" {
 test "whatever fails, a command that the operator saw succeed is kept" {
   set_time_limit(120s)
   with_server(latching_plant, () => {
-    _ = operate("REMOVE C")
+    _ = ask("operator", "REMOVE C")
     _ = run_cycle(1, "50 55 -")
     _ = run_cycle(2, "50 50 -")
     command = each("RESET 1", "RESTORE C", "REMOVE B")
-    before = operate("STATUS").join("\n")
+    before = status().join("\n")
     reply = simulate(() => send("operator", command))
 
     scenarios.power_loss()
@@ -946,49 +852,29 @@ test "whatever fails, a command that the operator saw succeed is kept" {
 // The space that the store reserves is left out.
 const old_data = embed "../test/old-data/"
 
-fn with_stopped_server(config: Str, scenario: fn()) {
-  scenarios.run(
-    main,
-    autostart: false,
-    settings: arguments.words().list() + [tokens_setting(clients)[..]],
-    files: [("plant.json", config)],
-    scenario,
-  )
-}
-
 test "data from before there was an operator still opens" {
-  with_stopped_server(each(example_plant, tuned("1", "0")), () => {
-    for (name, contents) in old_data { write_file("data/{name}", contents) }
-    start([])
-    sign_in_all()
-    expect operate("STATUS") == [
+  with_server(each(example_plant, tuned("1", "0")), data: old_data, () => {
+    expect status() == [
       "RESULT 2 safe A=unconfirmed B=unconfirmed C=unconfirmed {safe}",
       "STANDING A=healthy B=healthy C=healthy",
       "STATE 2 {safe}",
     ]
     expect run_cycle(3, "50 50.2 58")[0]
       == "RESULT 3 triple A=agreed B=agreed C=outvoted {flowing("50.2")}"
-    expect operate("RESET 2") == ["ERR stale"]
-    expect operate("RESULT 1")[0] == "RESULT 1 triple A=agreed B=agreed C=agreed {flowing("50.1")}"
+    expect ask("operator", "RESET 2") == ["ERR stale"]
+    expect ask("operator", "RESULT 1")[0]
+      == "RESULT 1 triple A=agreed B=agreed C=agreed {flowing("50.1")}"
   })
 }
 
 // ## Changing the config, on the example plant
 
-const all_agreed = "triple A=agreed B=agreed C=agreed"
-
-fn tuned(tolerance: Str, pair_tolerance: Str) -> Text {
-  example_plant
-    .replace(`"tolerance": 0.5`, "\"tolerance\": {tolerance}")
-    .replace(`"pair_tolerance": 0.25`, "\"pair_tolerance\": {pair_tolerance}")
-}
-
 // Kills the voter, and starts it with this config, which mustn't change what STATUS shows.
 fn restart_with(config: Str) {
-  before = operate("STATUS")
+  before = status()
   write_file("plant.json", config)
   restart_after(() => scenarios.kill())
-  expect operate("STATUS") == before
+  expect status() == before
 }
 
 test "a tolerance may go up, and down again" {
@@ -1008,7 +894,7 @@ test "a tolerance may go up, and down again" {
 test "new tolerances keep strikes and removals" {
   with_server(example_plant, () => {
     for cycle in 1..=2 { _ = run_cycle(cycle, "50 50 60") }
-    expect operate("REMOVE A")[1] == "STANDING A=out B=healthy C=suspect:2/3"
+    expect ask("operator", "REMOVE A")[1] == "STANDING A=out B=healthy C=suspect:2/3"
     restart_with(tuned("0.5", "0.5"))
     expect run_cycle(3, "- 50 50.4")[..2] == [
       "RESULT 3 pair A=ignored B=agreed C=agreed {flowing("50.2")}",
@@ -1069,7 +955,7 @@ test "a result stands, though the new tolerances would have voted otherwise" {
     published = run_cycle(1, pressures)
     expect published[0].starts_with("RESULT 1 {kind} ")
     for _ in 0..2 { restart_with(config) }
-    expect operate("RESULT 1") == published
+    expect ask("operator", "RESULT 1") == published
   })
 }
 
@@ -1077,7 +963,7 @@ test "switching the latch on trips nothing until the next safe result" {
   with_server(example_plant, () => {
     expect run_cycle(1, "50 55 60")[0].starts_with("RESULT 1 safe ")
     restart_with(latching_plant)
-    expect operate("STATUS")[1] == "STANDING A=healthy B=healthy C=healthy"
+    expect status()[1] == "STANDING A=healthy B=healthy C=healthy"
     expect run_cycle(2, "50 50 50")[0] == "RESULT 2 {all_agreed} {flowing("50")}"
     expect run_cycle(3, "50 55 60")[..2] == [
       "RESULT 3 safe A=unconfirmed B=unconfirmed C=unconfirmed {safe}",
@@ -1103,7 +989,7 @@ test "a trip can't be ended by taking the latch out of the config" {
   with_server(latching_plant, () => {
     _ = run_cycle(1, "50 55 60")
     for _ in 0..2 { restart_with(example_plant) }
-    expect operate("RESET 1") == ["ERR unsafe"]
+    expect ask("operator", "RESET 1") == ["ERR unsafe"]
     expect run_cycle(2, "50 55 60")[1].ends_with("tripped=1")
     expect run_cycle(3, "50 50 50")[..2] == [
       "RESULT 3 held A=agreed B=agreed C=agreed {safe}",
@@ -1111,7 +997,7 @@ test "a trip can't be ended by taking the latch out of the config" {
     ]
 
     // That's the last trip.
-    expect operate("RESET 1")[1] == "STANDING A=healthy B=healthy C=healthy"
+    expect ask("operator", "RESET 1")[1] == "STANDING A=healthy B=healthy C=healthy"
     expect run_cycle(4, "50 55 60")[1] == "STANDING A=healthy B=healthy C=healthy"
     expect run_cycle(5, "50 50 50")[0] == "RESULT 5 {all_agreed} {flowing("50")}"
   })
@@ -1140,7 +1026,7 @@ test "a config that differs in anything else is refused, and changes nothing" {
     )
 
     restart_after(() => write_file("plant.json", example_plant))
-    expect operate("STATUS") == before
+    expect status() == before
     expect run_cycle(2, "50 50.2 51")[0].contains("C=outvoted")
   })
 }
@@ -1151,17 +1037,14 @@ test "a config that differs in anything else is refused, and changes nothing" {
 const tripped_data = embed "../test/tripped-data/"
 
 test "data from before the config could change goes on by a new one" {
-  with_stopped_server(tuned("1", "0.1"), () => {
-    for (name, contents) in tripped_data { write_file("data/{name}", contents) }
-    start([])
-    sign_in_all()
-    expect operate("STATUS") == [
+  with_server(tuned("1", "0.1"), data: tripped_data, () => {
+    expect status() == [
       "RESULT 5 held A=agreed B=agreed C=ignored {safe}",
       "STANDING A=healthy B=healthy C=probation:0/5 tripped=1",
       "STATE 5 {safe}",
     ]
     expect run_cycle(5, "- - 50.2")[1].ends_with("C=excluded tripped=1")
-    _ = operate("RESET 1")
+    _ = ask("operator", "RESET 1")
     expect run_cycle(6, "- 50.2 -")[..2] == [
       "RESULT 6 safe A=unconfirmed B=unconfirmed C=ignored {safe}",
       "STANDING A=healthy B=healthy C=excluded",
@@ -1180,7 +1063,7 @@ test "whatever fails during a start with a new config, the next start goes by it
     scenarios.power_loss()
     (config, verdict) = each((tuned("0.5", "0.25"), "outvoted"), (tuned("1", "0.25"), "agreed"))
     restart_after(() => write_file("plant.json", config))
-    expect operate("STATUS") == before
+    expect status() == before
     expect run_cycle(2, "50 50.2 51")[0].contains("C={verdict}")
   })
 }
@@ -1193,7 +1076,7 @@ test "on a full disk, the voter starts with the same config, but not with one th
       scenarios.set_disk_fault(:full)
     })
 
-    expect operate("STATUS") == before
+    expect status() == before
     send_sigterm()
     write_file("plant.json", tuned("1", "0.25"))
     expect run_command(arguments).exit_code == 1
@@ -1209,11 +1092,6 @@ test "a second voter can't give new tolerances to one that's running" {
 }
 
 // ## A failing disk, on the example plant
-
-const all_healthy = "STANDING A=healthy B=healthy C=healthy"
-
-// `send` returns this long after its reply has come.
-const reply_lag = 100ms
 
 fn submit_fifty(name: Str, cycle: Int) -> Text { send(name, "SUBMIT {cycle} {flowing("50")}") }
 
@@ -1271,7 +1149,7 @@ test "a channel that doesn't send again after ERR down is missing" {
 // C is then on probation, and owes cycle 2.
 fn restore_c() {
   _ = run_cycle(1, "50 50 50")
-  for line in ["REMOVE C", "RESTORE C"] { _ = operate(line) }
+  for line in ["REMOVE C", "RESTORE C"] { _ = ask("operator", line) }
   expect send("C", "ADOPT 1 {flowing("50")}").contains("C=probation:0/5")
 }
 
@@ -1309,7 +1187,7 @@ test "the operator's ERR down doesn't put a timeout off" {
     sleep_until(since, 200ms)
     during_fault(400ms, each(:full, :error), () => {
       sleep_until(since, 500ms)
-      expect operate("REMOVE C") == ["ERR down"]
+      expect ask("operator", "REMOVE C") == ["ERR down"]
       expect receive("A").starts_with("RESULT 2 pair A=agreed B=agreed C=missing ")
     })
 
@@ -1323,16 +1201,12 @@ test "a timeout that runs out during a disk fault ends the cycle as soon as it c
     _ = tasks.map(["A", "B"], name => post(name, "SUBMIT 1 {flowing("50")}"))
     sleep_until(since, 200ms)
     during_fault(1100ms, () => {
-      expect operate("REMOVE C") == ["ERR down"]
+      expect ask("operator", "REMOVE C") == ["ERR down"]
       expect receive("A").starts_with("RESULT 1 pair A=agreed B=agreed C=missing ")
     })
 
     expect 1300 <= checkpoint().at - since.at < 1600
   })
-}
-
-fn sleep_until(since: Checkpoint, time: Duration) {
-  _ = tasks.sleep(time - Duration.from_ms(checkpoint().at - since.at))
 }
 
 // These are all in milliseconds.
@@ -1364,9 +1238,9 @@ test "no disk fault costs a channel that sends in time" (outage: Outage, b: Pace
       }),
     )
 
-    status = operate("STATUS")
-    expect status[0].starts_with("RESULT 2 ") and not status[0].contains("missing")
-    expect status[1].ends_with(
+    afterward = status()
+    expect afterward[0].starts_with("RESULT 2 ") and not afterward[0].contains("missing")
+    expect afterward[1].ends_with(
       if is_on_probation { "B=healthy C=probation:1/5" } else { all_healthy }
     )
   })
@@ -1414,7 +1288,7 @@ fn Trial.fail_step(edit self, step: Step) {
 
 test "ERR down puts a timeout off just when the model says so" (seed: u64) {
   set_time_limit(120s)
-  with_plant(mixed_setup(), () => {
+  with_server(mixed_setup().config(), trial_options, signs_in: false, () => {
     var trial = Trial { model: Model(mixed_setup()), bench: Bench(seed, has_operator: true) }
     for _ in 0..10 {
       for _ in 0..4 { trial.take_step() }
@@ -1427,7 +1301,7 @@ test "ERR down puts a timeout off just when the model says so" (seed: u64) {
 // Few random requests are ones that a timeout awaits from a probation, so this looks for them.
 test "ERR down gives a probation extra time just as the model says" {
   set_time_limit(120s)
-  with_plant(mixed_setup(), () => {
+  with_server(mixed_setup().config(), trial_options, signs_in: false, () => {
     var trial = Trial { model: Model(mixed_setup()), bench: Bench(1, has_operator: true) }
     var failed_count = 0
     while failed_count < 15 {
@@ -1468,7 +1342,7 @@ fn is_down_at(since: Checkpoint, time: Duration, name: Str) -> Bool {
 
 fn standing_at(since: Checkpoint, time: Duration) -> Text {
   sleep_until(since, time)
-  operate("STATUS")[1]
+  status()[1]
 }
 
 // A full disk wouldn't end on time, since the store looks for room only once a second.
@@ -1572,7 +1446,10 @@ test "a healthy channel's ERR down gives a probation the fresh timeout too" {
 test "with no healthy channel, a probation's ERR down puts off the result" {
   with_server(example_plant, () => {
     _ = run_cycle(1, "50 50 50")
-    for line in ["REMOVE A", "REMOVE B", "REMOVE C", "RESTORE B", "RESTORE C"] { _ = operate(line) }
+    for line in ["REMOVE A", "REMOVE B", "REMOVE C", "RESTORE B", "RESTORE C"] {
+      _ = ask("operator", line)
+    }
+
     for name in ["B", "C"] { _ = send(name, "ADOPT 1 {flowing("50")}") }
     since = checkpoint()
     (b, c, _) = tasks.all(
@@ -1683,7 +1560,7 @@ fn Mishap.play(self, c_does: fn(Checkpoint)) -> Aftermath {
   with_server(latching_plant, () => {
     restore_c()
     if not @b_is_healthy {
-      for line in ["REMOVE B", "RESTORE B"] { _ = operate(line) }
+      for line in ["REMOVE B", "RESTORE B"] { _ = ask("operator", line) }
       _ = send("B", "ADOPT 1 {flowing("50")}")
     }
 
