@@ -7,10 +7,10 @@ import server/scenarios {
 import ./bench { Bench, mixed_setup, random_setup }
 import ./model { Model, Setup, Step, labels }
 import ./scenes/harness {
-  all_agreed, all_healthy, arguments, ask, clients, example_plant, exchange, first_line, flowing,
-  latching_plant, latest_result, post, receive, reply_lag, restart_after, run_cycle, safe, send,
-  short_plant, sleep_until, status, submit_together, token, tokens_setting, tuned, unvoted,
-  with_server,
+  all_agreed, all_healthy, arguments, ask, clients, example_plant, exchange, exclude,
+  put_on_probation, submit_fifty, first_line, flowing, latching_plant, latest_result, post, receive,
+  reply_lag, restart_after, run_cycle, safe, send, short_plant, sleep_until, status,
+  submit_together, token, tokens_setting, tuned, unvoted, with_server,
 }
 
 with scenarios
@@ -107,16 +107,12 @@ test "a channel that drifts is excluded, and then isn't counted or waited for" {
   })
 }
 
-// Has C drift until it's excluded, in cycle 2.
-fn exclude_c() {
-  for cycle in 1..=2 {
-    _ = submit_together(cycle, ["p=50 v=open", "p=51 v=open", "p=60 v=open"])
-  }
-}
-
 test "an excluded channel adopts the state, serves its probation and votes again" {
   with_server(() => {
-    exclude_c()
+    for cycle in 1..=2 {
+      _ = submit_together(cycle, ["p=50 v=open", "p=51 v=open", "p=60 v=open"])
+    }
+
     expect send("C", "RESULT 1").ends_with("C=excluded\nSTATE 2 p=51 v=open")
     expect send("A", "ADOPT 2 p=51 v=open") == "ERR healthy"
     expect send("C", "ADOPT 1 p=51 v=open") == "ERR stale"
@@ -139,37 +135,35 @@ test "an excluded channel adopts the state, serves its probation and votes again
 }
 
 test "a channel on probation isn't waited for, and is excluded if it misses the timeout" {
-  with_server(() => {
-    exclude_c()
-    _ = send("C", "ADOPT 2 p=51 v=open")
-    expect submit_together(3, ["p=50 v=open", "p=50 v=open"])[0].contains("C=probation:0/2")
+  with_server(example_plant, () => {
+    put_on_probation(["C"])
+    expect submit_together(2, [flowing("50"), flowing("50")])[0].contains("C=probation:0/5")
     scenarios.wait(1s)
-    expect send("C", "SUBMIT 3 p=50 v=open").contains("C=excluded")
+    expect submit_fifty("C", 2).contains("C=excluded")
   })
 }
 
 test "a channel that isn't healthy doesn't start a cycle's clock" {
-  with_server(() => {
-    exclude_c()
-    if each(true, false) { _ = send("C", "ADOPT 2 p=51 v=open") }
-    post("C", "SUBMIT 3 p=50 v=open")
+  with_server(example_plant, () => {
+    exclude(["C"])
+    if each(true, false) { _ = send("C", "ADOPT 1 {flowing("50")}") }
+    post("C", "SUBMIT 2 {flowing("50")}")
     scenarios.wait(900ms)
     since = checkpoint()
-    expect send("A", "SUBMIT 3 p=50 v=open").starts_with("RESULT 3 safe ")
+    expect submit_fifty("A", 2).starts_with("RESULT 2 safe ")
     expect 1000 <= checkpoint().at - since.at < 1200
   })
 }
 
 test "a cycle gets a whole timeout, though the last one's clock still ran for a probation" {
-  with_server(() => {
-    exclude_c()
-    _ = send("C", "ADOPT 2 p=51 v=open")
-    _ = submit_together(3, ["p=50 v=open", "p=50 v=open"])
+  with_server(example_plant, () => {
+    put_on_probation(["C"])
+    _ = submit_together(2, [flowing("50"), flowing("50")])
     scenarios.wait(500ms)
-    post("A", "SUBMIT 4 p=50 v=open")
+    post("A", "SUBMIT 3 {flowing("50")}")
     scenarios.wait(600ms)
-    expect send("C", "SUBMIT 3 p=50 v=open").contains("C=probation:1/2")
-    expect send("B", "SUBMIT 4 p=50 v=open").starts_with("RESULT 4 pair ")
+    expect submit_fifty("C", 2).contains("C=probation:1/5")
+    expect submit_fifty("B", 3).starts_with("RESULT 3 pair ")
   })
 }
 
@@ -200,15 +194,18 @@ test "a submission that races the timeout is either counted or missing, for ever
 }
 
 test "an ADOPT that races the next result is either stale, or owes that cycle" {
-  with_server(() => {
-    exclude_c()
-    post("A", "SUBMIT 3 p=50 v=open")
-    requests = [("B", "SUBMIT 3 p=50 v=open"), ("C", "ADOPT 2 p=51 v=open")]
+  with_server(example_plant, () => {
+    exclude(["C"])
+    post("A", "SUBMIT 2 {flowing("50")}")
+    requests: List<(Str, Text)> = [
+      ("B", "SUBMIT 2 {flowing("50")}"),
+      ("C", "ADOPT 1 {flowing("50")}"),
+    ]
     replies = simulate(only: [], () => tasks.map(requests, ((name, line)) => send(name, line)))
-    expect first_line(replies[0]) == "RESULT 3 pair A=agreed B=agreed C=ignored p=50 v=open"
+    expect first_line(replies[0]) == "RESULT 2 pair A=agreed B=agreed C=ignored {flowing("50")}"
 
-    expected = if replies[1] == "ERR stale" { "C=excluded" } else { "C=probation:1/2" }
-    expect send("C", "SUBMIT 3 p=50 v=open").contains(expected)
+    expected = if replies[1] == "ERR stale" { "C=excluded" } else { "C=probation:1/5" }
+    expect submit_fifty("C", 2).contains(expected)
   })
 }
 
@@ -795,14 +792,13 @@ test "a timeout that stops and starts again at once is a whole one" {
 }
 
 test "a late probation has until the next result, even if a REMOVE stops that cycle's timeout" {
-  with_server(() => {
-    exclude_c()
-    _ = send("C", "ADOPT 2 p=51 v=open")
-    _ = submit_together(3, ["p=50 v=open", "p=50 v=open"])
-    post("A", "SUBMIT 4 p=50 v=open")
+  with_server(example_plant, () => {
+    put_on_probation(["C"])
+    _ = submit_together(2, [flowing("50"), flowing("50")])
+    post("A", "SUBMIT 3 {flowing("50")}")
     _ = ask("operator", "REMOVE A")
     scenarios.wait(1m)
-    expect send("C", "SUBMIT 3 p=50 v=open").contains("C=probation:1/2")
+    expect submit_fifty("C", 2).contains("C=probation:1/5")
   })
 }
 
@@ -912,27 +908,21 @@ test "the open cycle keeps its submissions, and is voted by the new tolerances" 
   })
 }
 
-// C drifts until it's excluded, and adopts cycle 3.
-fn put_c_on_probation() {
-  for cycle in 1..=3 { _ = run_cycle(cycle, "50 50 60") }
-  expect send("C", "ADOPT 3 {flowing("50")}").contains("C=probation:0/5")
-}
-
 test "a probation keeps its clean cycles, and goes on by the new tolerances" {
   with_server(example_plant, () => {
-    put_c_on_probation()
-    _ = run_cycle(4, "50 50 50.2")
-    expect run_cycle(5, "50 50 50.2")[1].ends_with("C=probation:2/5")
+    put_on_probation(["C"])
+    _ = run_cycle(2, "50 50 50.2")
+    expect run_cycle(3, "50 50 50.2")[1].ends_with("C=probation:2/5")
     restart_with(tuned("0.5", "0.1"))
-    expect run_cycle(6, "50 50 50.1")[1].ends_with("C=probation:3/5")
-    expect run_cycle(7, "50 50 50.2")[1].ends_with("C=excluded")
+    expect run_cycle(4, "50 50 50.1")[1].ends_with("C=probation:3/5")
+    expect run_cycle(5, "50 50 50.2")[1].ends_with("C=excluded")
   })
 }
 
 test "a late submission on probation is judged by the new tolerances" {
   with_server(example_plant, () => {
-    put_c_on_probation()
-    _ = run_cycle(4, "50 50.2 -")
+    put_on_probation(["C"])
+    _ = run_cycle(2, "50 50.2 -")
     (pair_tolerance, pressure, expected) = each(
       ("0.5", "50.5", "probation:1/5"),
       ("0.5", "50.501", "excluded"),
@@ -940,7 +930,7 @@ test "a late submission on probation is judged by the new tolerances" {
       ("0.1", "50.2", "excluded"),
     )
     restart_with(tuned("0.5", pair_tolerance))
-    expect run_cycle(4, "- - {pressure}")[1].ends_with("C={expected}")
+    expect run_cycle(2, "- - {pressure}")[1].ends_with("C={expected}")
   })
 }
 
@@ -1093,8 +1083,6 @@ test "a second voter can't give new tolerances to one that's running" {
 
 // ## A failing disk, on the example plant
 
-fn submit_fifty(name: Str, cycle: Int) -> Text { send(name, "SUBMIT {cycle} {flowing("50")}") }
-
 // Submits 50, and again `gap` after each ERR down. Returns the first other reply.
 fn keep_submitting(name: Str, cycle: Int, gap: Duration) -> Text {
   loop {
@@ -1146,16 +1134,9 @@ test "a channel that doesn't send again after ERR down is missing" {
   })
 }
 
-// C is then on probation, and owes cycle 2.
-fn restore_c() {
-  _ = run_cycle(1, "50 50 50")
-  for line in ["REMOVE C", "RESTORE C"] { _ = ask("operator", line) }
-  expect send("C", "ADOPT 1 {flowing("50")}").contains("C=probation:0/5")
-}
-
 test "a late probation that keeps sending through a disk fault goes on" {
   with_server(example_plant, () => {
-    restore_c()
+    put_on_probation(["C"])
     _ = submit_together(2, [flowing("50"), flowing("50")])
     expect during_fault(1700ms, () => keep_submitting("C", 2, 800ms)).contains("C=probation:1/5")
   })
@@ -1163,7 +1144,7 @@ test "a late probation that keeps sending through a disk fault goes on" {
 
 test "a probation's ERR down puts off neither its own cycle's result, nor the next one's" {
   with_server(example_plant, () => {
-    restore_c()
+    put_on_probation(["C"])
     open_cycle = each(2, 3)
     if open_cycle == 3 { _ = submit_together(2, [flowing("50"), flowing("50")]) }
 
@@ -1220,7 +1201,7 @@ test "no disk fault costs a channel that sends in time" (outage: Outage, b: Pace
   set_time_limit(120s)
   with_server(example_plant, () => {
     is_on_probation = each(false, true)
-    if is_on_probation { restore_c() } else { _ = run_cycle(1, "50 50 50") }
+    if is_on_probation { put_on_probation(["C"]) } else { _ = run_cycle(1, "50 50 50") }
 
     fault: DiskFault = each(:full, :error, :slow(300ms))
     since = checkpoint()
@@ -1361,7 +1342,7 @@ fn tripped_with(c: Str) -> List<Text> {
 
 test "a probation's ERR down doesn't keep the plant from tripping" {
   with_server(latching_plant, () => {
-    restore_c()
+    put_on_probation(["C"])
     sends_again = each(false, true)
     since = checkpoint()
     (a, b, _, _) = tasks.all(
@@ -1385,7 +1366,7 @@ test "a probation's ERR down doesn't keep the plant from tripping" {
 
 test "a probation that sends again before the timeout is judged with the result" {
   with_server(latching_plant, () => {
-    restore_c()
+    put_on_probation(["C"])
     since = checkpoint()
     (a, c, _) = tasks.all(
       () => submit_at(since, 0s, "A"),
@@ -1404,7 +1385,7 @@ test "a probation that sends again before the timeout is judged with the result"
 
 test "a result that waited for the disk doesn't wait for a probation too" {
   with_server(latching_plant, () => {
-    restore_c()
+    put_on_probation(["C"])
     since = checkpoint()
     (a, c, _) = tasks.all(
       () => submit_at(since, 0s, "A"),
@@ -1422,7 +1403,7 @@ test "a result that waited for the disk doesn't wait for a probation too" {
 
 test "a healthy channel's ERR down gives a probation the fresh timeout too" {
   with_server(latching_plant, () => {
-    restore_c()
+    put_on_probation(["C"])
     since = checkpoint()
     (a, b, c, _) = tasks.all(
       () => submit_at(since, 0s, "A"),
@@ -1445,12 +1426,8 @@ test "a healthy channel's ERR down gives a probation the fresh timeout too" {
 
 test "with no healthy channel, a probation's ERR down puts off the result" {
   with_server(example_plant, () => {
-    _ = run_cycle(1, "50 50 50")
-    for line in ["REMOVE A", "REMOVE B", "REMOVE C", "RESTORE B", "RESTORE C"] {
-      _ = ask("operator", line)
-    }
-
-    for name in ["B", "C"] { _ = send(name, "ADOPT 1 {flowing("50")}") }
+    _ = send("operator", "REMOVE A")
+    put_on_probation(["B", "C"])
     since = checkpoint()
     (b, c, _) = tasks.all(
       () => submit_at(since, 0s, "B"),
@@ -1471,7 +1448,7 @@ test "with no healthy channel, a probation's ERR down puts off the result" {
 
 test "the next cycle doesn't wait for a probation's extra time, and its result ends that" {
   with_server(example_plant, () => {
-    restore_c()
+    put_on_probation(["C"])
     since = checkpoint()
     (replies, _, _) = tasks.all(
       () => {
@@ -1494,7 +1471,7 @@ test "the next cycle doesn't wait for a probation's extra time, and its result e
 
 test "a probation's extra time is one timeout from its ERR down, or lasts until the next result" {
   with_server(example_plant, () => {
-    restore_c()
+    put_on_probation(["C"])
     (has_next_cycle, time, expected) = each(
       (false, 1650ms, "C=probation:1/5"),
       (false, 1750ms, "C=excluded"),
@@ -1520,7 +1497,7 @@ test "a probation's extra time is one timeout from its ERR down, or lasts until 
 
 test "a probation that has extra time at a restart gets a whole timeout again" {
   with_server(example_plant, () => {
-    restore_c()
+    put_on_probation(["C"])
     since = checkpoint()
     _ = tasks.all(
       () => submit_at(since, 0s, "A"),
@@ -1558,12 +1535,7 @@ data Aftermath { heard: Heard, standing: Text }
 fn Mishap.play(self, c_does: fn(Checkpoint)) -> Aftermath {
   var aftermath: Aftermath? = none
   with_server(latching_plant, () => {
-    restore_c()
-    if not @b_is_healthy {
-      for line in ["REMOVE B", "RESTORE B"] { _ = ask("operator", line) }
-      _ = send("B", "ADOPT 1 {flowing("50")}")
-    }
-
+    put_on_probation(if @b_is_healthy { ["C"][..] } else { ["B", "C"][..] })
     since = checkpoint()
     (_, heard, _, _) = tasks.all(
       () => c_does(since),

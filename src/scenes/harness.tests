@@ -130,6 +130,24 @@ pub fn run_cycle(cycle: Int, pressures: Str) -> List<Text> {
   afterward
 }
 
+pub fn submit_fifty(name: Str, cycle: Int) -> Text { send(name, "SUBMIT {cycle} {flowing("50")}") }
+
+// On the example plant, runs cycle 1 and then has the operator remove and restore these channels.
+pub fn exclude(names: [Str]) {
+  _ = run_cycle(1, "50 50 50")
+  for command in ["REMOVE", "RESTORE"] {
+    for name in names { _ = send("operator", "{command} {name}") }
+  }
+}
+
+// These channels then owe cycle 2.
+pub fn put_on_probation(names: [Str]) {
+  exclude(names)
+  for name in names {
+    expect send(name, "ADOPT 1 {flowing("50")}").contains("{name}=probation:0/5")
+  }
+}
+
 // ## Time
 
 pub fn sleep_until(since: Checkpoint, time: Duration) {
