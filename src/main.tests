@@ -7,10 +7,10 @@ import server/scenarios {
 import ./bench { Bench, mixed_setup, random_setup }
 import ./model { Model, Setup, Step, labels }
 import ./scenes/harness {
-  all_agreed, all_healthy, arguments, ask, clients, example_plant, exchange, exclude,
-  put_on_probation, submit_fifty, first_line, flowing, latching_plant, latest_result, post, receive,
-  reply_lag, restart_after, run_cycle, safe, send, short_plant, sleep_until, status,
-  submit_together, token, tokens_setting, tuned, unvoted, with_server,
+  all_agreed, all_healthy, arguments, ask, clients, example_plant, exchange, elapsed, break_disk,
+  keep_submitting, exclude, put_on_probation, submit_fifty, first_line, flowing, latching_plant,
+  latest_result, post, receive, reply_lag, restart_after, run_cycle, safe, send, short_plant,
+  sleep_until, status, submit_together, token, tokens_setting, tuned, unvoted, with_server,
 }
 
 with scenarios
@@ -63,7 +63,7 @@ test "after the timeout, two channels are voted by the stricter rules, and one g
     scenarios.wait(1m)  // The clock doesn't start until the first submission.
     since = checkpoint()
     expect submit_together(1, values).all(reply => first_line(reply) == "RESULT 1 {expected}")
-    expect 1000 <= checkpoint().at - since.at < 1200
+    expect 1s <= elapsed(since) < 1200ms
     expect first_line(send("C", "SUBMIT 1 p=50 v=open")) == "RESULT 1 {expected}"
   })
 }
@@ -99,7 +99,7 @@ test "a channel that drifts is excluded, and then isn't counted or waited for" {
     since = checkpoint()
     expect first_line(submit_together(3, drifting[..2])[0])
       == "RESULT 3 pair A=agreed B=agreed C=ignored p=50.5 v=open"
-    expect checkpoint().at - since.at < 200
+    expect elapsed(since) < 200ms
 
     expect first_line(submit_together(4, ["p=50 v=open", "p=52 v=open", "p=51 v=open"])[2])
       == "RESULT 4 safe A=unconfirmed B=unconfirmed C=ignored p=0 v=closed"
@@ -151,7 +151,7 @@ test "a channel that isn't healthy doesn't start a cycle's clock" {
     scenarios.wait(900ms)
     since = checkpoint()
     expect submit_fifty("A", 2).starts_with("RESULT 2 safe ")
-    expect 1000 <= checkpoint().at - since.at < 1200
+    expect 1s <= elapsed(since) < 1200ms
   })
 }
 
@@ -175,7 +175,7 @@ test "later submissions, and repeats, don't put a timeout off" {
     post("A again", "HELLO {token("A")}\nSUBMIT 1 p=50 v=open")
     scenarios.wait(200ms)
     expect send("B", "SUBMIT 1 p=50 v=open").starts_with("RESULT 1 pair ")
-    expect 1000 <= checkpoint().at - since.at < 1200
+    expect 1s <= elapsed(since) < 1200ms
   })
 }
 
@@ -366,7 +366,7 @@ test "a shutdown doesn't wait for an idle client" {
     since = checkpoint()
     send_sigterm()
     expect since.exit_codes() == [0]
-    expect checkpoint().at - since.at < 1000
+    expect elapsed(since) < 1s
   })
 }
 
@@ -376,7 +376,7 @@ test "a shutdown doesn't wait for a refused client to hang up" {
     since = checkpoint()
     send_sigterm()
     expect since.exit_codes() == [0]
-    expect checkpoint().at - since.at < 1000
+    expect elapsed(since) < 1s
   })
 }
 
@@ -698,7 +698,7 @@ test "REMOVE publishes a cycle that it completes, and stops the timeout of one t
     since = checkpoint()
     expect first_line(send("B", "SUBMIT 2 {flowing("50")}"))
       == "RESULT 2 safe A=ignored B=unconfirmed C=ignored {safe}"
-    expect checkpoint().at - since.at < 200
+    expect elapsed(since) < 200ms
   })
 }
 
@@ -710,7 +710,7 @@ test "a timeout runs on after a REMOVE that leaves a healthy submission" {
     post("B", "SUBMIT 1 p=50 v=open")
     _ = ask("operator", "REMOVE A")
     expect receive("A").starts_with("RESULT 1 safe A=ignored B=unconfirmed C=missing ")
-    expect 1000 <= checkpoint().at - since.at < 1200
+    expect 1s <= elapsed(since) < 1200ms
   })
 }
 
@@ -769,7 +769,7 @@ test "with no healthy channel, two that disagree are excluded, and so is one tha
     scenarios.wait(1m)
     since = checkpoint()
     expect send("B", "SUBMIT 8 {flowing("50")}").starts_with("RESULT 8 {unvoted}\n{excluded}\n")
-    expect 1000 <= checkpoint().at - since.at < 1200
+    expect 1s <= elapsed(since) < 1200ms
   })
 }
 
@@ -1083,34 +1083,18 @@ test "a second voter can't give new tolerances to one that's running" {
 
 // ## A failing disk, on the example plant
 
-// Submits 50, and again `gap` after each ERR down. Returns the first other reply.
-fn keep_submitting(name: Str, cycle: Int, gap: Duration) -> Text {
-  loop {
-    reply = submit_fifty(name, cycle)
-    if reply != "ERR down" { return reply }
-    _ = tasks.sleep(gap - reply_lag)
-  }
-}
-
-// Runs `work` while the disk fails for the first `length` of it.
-fn during_fault<R>(length: Duration, fault: DiskFault = :full, work: fn() -> R) -> R {
-  scenarios.set_disk_fault(fault)
-  tasks.cancel_when(work, () => {
-    _ = tasks.sleep(length)
-    scenarios.set_disk_fault(:ok)
-    _ = tasks.sleep(forever)
-  })
-}
-
 test "channels that keep sending through a disk fault are counted, and trip nothing" {
   set_time_limit(120s)
   with_server(latching_plant, () => {
     _ = run_cycle(1, "50 50 50")
     (gap, length) = if each(true, false) { (800ms, 1700ms) } else { (200ms, 100ms * each(3..=40)) }
     post("A", "SUBMIT 2 {flowing("50")}")
-    replies = during_fault(length, each(:full, :error), () => {
-      tasks.map(["B", "C"], name => keep_submitting(name, 2, gap))
-    })
+    fault: DiskFault = each(:full, :error)
+    since = checkpoint()
+    (_, replies) = tasks.all(
+      () => break_disk(since, 0s, length, fault),
+      () => tasks.map(["B", "C"], name => keep_submitting(name, 2, gap)),
+    )
 
     for reply in replies + [receive("A")] {
       expect reply.lines()[..2] == ["RESULT 2 {all_agreed} {flowing("50")}"[..], all_healthy]
@@ -1122,12 +1106,15 @@ test "a channel that doesn't send again after ERR down is missing" {
   with_server(example_plant, () => {
     _ = run_cycle(1, "50 50 50")
     post("A", "SUBMIT 2 {flowing("50")}")
-    replies = during_fault(300ms, () => tasks.map(["B", "C"], name => {
-      if name == "B" { keep_submitting(name, 2, 200ms) } else { submit_fifty(name, 2) }
-    }))
+    since = checkpoint()
+    (_, b, c) = tasks.all(
+      () => break_disk(since, 0s, 300ms, :full),
+      () => keep_submitting("B", 2, 200ms),
+      () => submit_fifty("C", 2),
+    )
 
-    expect replies[1] == "ERR down"
-    expect replies[0].lines()[..2] == [
+    expect c == "ERR down"
+    expect b.lines()[..2] == [
       "RESULT 2 pair A=agreed B=agreed C=missing {flowing("50")}",
       "STANDING A=healthy B=healthy C=suspect:1/3",
     ]
@@ -1138,7 +1125,10 @@ test "a late probation that keeps sending through a disk fault goes on" {
   with_server(example_plant, () => {
     put_on_probation(["C"])
     _ = submit_together(2, [flowing("50"), flowing("50")])
-    expect during_fault(1700ms, () => keep_submitting("C", 2, 800ms)).contains("C=probation:1/5")
+    since = checkpoint()
+    (_, reply) =
+      tasks.all(() => break_disk(since, 0s, 1700ms, :full), () => keep_submitting("C", 2, 800ms))
+    expect reply.contains("C=probation:1/5")
   })
 }
 
@@ -1150,13 +1140,16 @@ test "a probation's ERR down puts off neither its own cycle's result, nor the ne
 
     since = checkpoint()
     post("A", "SUBMIT {open_cycle} {flowing("50")}")
-    sleep_until(since, 500ms)
-    during_fault(200ms, () => {
-      expect submit_fifty("C", 2) == "ERR down"
-      expect receive("A").starts_with("RESULT {open_cycle} safe A=unconfirmed B=missing ")
-    })
+    _ = tasks.all(
+      () => break_disk(since, 500ms, 700ms, :full),
+      () => {
+        sleep_until(since, 500ms)
+        expect submit_fifty("C", 2) == "ERR down"
+        expect receive("A").starts_with("RESULT {open_cycle} safe A=unconfirmed B=missing ")
+      },
+    )
 
-    expect 1000 <= checkpoint().at - since.at < 1200
+    expect 1s <= elapsed(since) < 1200ms
   })
 }
 
@@ -1165,14 +1158,17 @@ test "the operator's ERR down doesn't put a timeout off" {
     _ = run_cycle(1, "50 50 50")
     since = checkpoint()
     _ = tasks.map(["A", "B"], name => post(name, "SUBMIT 2 {flowing("50")}"))
-    sleep_until(since, 200ms)
-    during_fault(400ms, each(:full, :error), () => {
-      sleep_until(since, 500ms)
-      expect ask("operator", "REMOVE C") == ["ERR down"]
-      expect receive("A").starts_with("RESULT 2 pair A=agreed B=agreed C=missing ")
-    })
+    fault: DiskFault = each(:full, :error)
+    _ = tasks.all(
+      () => break_disk(since, 200ms, 600ms, fault),
+      () => {
+        sleep_until(since, 500ms)
+        expect ask("operator", "REMOVE C") == ["ERR down"]
+        expect receive("A").starts_with("RESULT 2 pair A=agreed B=agreed C=missing ")
+      },
+    )
 
-    expect 1000 <= checkpoint().at - since.at < 1200
+    expect 1s <= elapsed(since) < 1200ms
   })
 }
 
@@ -1180,22 +1176,25 @@ test "a timeout that runs out during a disk fault ends the cycle as soon as it c
   with_server(example_plant, () => {
     since = checkpoint()
     _ = tasks.map(["A", "B"], name => post(name, "SUBMIT 1 {flowing("50")}"))
-    sleep_until(since, 200ms)
-    during_fault(1100ms, () => {
-      expect ask("operator", "REMOVE C") == ["ERR down"]
-      expect receive("A").starts_with("RESULT 1 pair A=agreed B=agreed C=missing ")
-    })
+    _ = tasks.all(
+      () => break_disk(since, 200ms, 1300ms, :full),
+      () => {
+        sleep_until(since, 200ms)
+        expect ask("operator", "REMOVE C") == ["ERR down"]
+        expect receive("A").starts_with("RESULT 1 pair A=agreed B=agreed C=missing ")
+      },
+    )
 
-    expect 1300 <= checkpoint().at - since.at < 1600
+    expect 1300ms <= elapsed(since) < 1600ms
   })
 }
 
 // These are all in milliseconds.
-type Spare = Int where 10 <= it <= 900
+type Margin = Int where 10 <= it <= 900
 data Outage { start: Int where 0 <= it <= 1100, length: Int where 0 <= it <= 3000 }
 
 // How much of the timeout a channel has to spare when it first submits, and after each ERR down.
-data Pace { first: Spare, again: Spare }
+data Pace { first: Margin, again: Margin }
 
 test "no disk fault costs a channel that sends in time" (outage: Outage, b: Pace, c: Pace) {
   set_time_limit(120s)
@@ -1206,13 +1205,9 @@ test "no disk fault costs a channel that sends in time" (outage: Outage, b: Pace
     fault: DiskFault = each(:full, :error, :slow(300ms))
     since = checkpoint()
     post("A", "SUBMIT 2 {flowing("50")}")
+    from = max(Duration.from_ms(outage.start), elapsed(since))
     _ = tasks.all(
-      () => {
-        sleep_until(since, Duration.from_ms(outage.start))
-        scenarios.set_disk_fault(fault, optional: true)
-        _ = tasks.sleep(Duration.from_ms(outage.length))
-        scenarios.set_disk_fault(:ok)
-      },
+      () => break_disk(since, from, from + Duration.from_ms(outage.length), fault, optional: true),
       () => tasks.map([("B", b), ("C", c)], ((name, pace)) => {
         sleep_until(since, 1s - Duration.from_ms(pace.first))
         keep_submitting(name, 2, 1s - Duration.from_ms(pace.again))
@@ -1313,8 +1308,8 @@ fn Heard.came_at(self, time: Duration) -> Bool { time <= @at < time + 100ms }
 // Submits 50 at this time.
 fn submit_at(since: Checkpoint, time: Duration, name: Str, cycle: Int = 2) -> Heard {
   sleep_until(since, time)
-  lines = submit_fifty(name, cycle).lines().map(line => "{line}")
-  Heard { lines, at: Duration.from_ms(checkpoint().at - since.at) - reply_lag }
+  lines = ask(name, "SUBMIT {cycle} {flowing("50")}")
+  Heard { lines, at: elapsed(since) - reply_lag }
 }
 
 fn is_down_at(since: Checkpoint, time: Duration, name: Str) -> Bool {
@@ -1324,14 +1319,6 @@ fn is_down_at(since: Checkpoint, time: Duration, name: Str) -> Bool {
 fn standing_at(since: Checkpoint, time: Duration) -> Text {
   sleep_until(since, time)
   status()[1]
-}
-
-// A full disk wouldn't end on time, since the store looks for room only once a second.
-fn fail_writes(since: Checkpoint, from: Duration, until: Duration, fault: DiskFault = :error) {
-  sleep_until(since, from)
-  scenarios.set_disk_fault(fault, optional: true)
-  sleep_until(since, until)
-  scenarios.set_disk_fault(:ok)
 }
 
 const without_b = "RESULT 2 safe A=unconfirmed B=missing C=ignored {safe}"
@@ -1354,7 +1341,7 @@ test "a probation's ERR down doesn't keep the plant from tripping" {
           expect submit_at(since, 1.5s, "C").lines == tripped_with("probation:1/5")
         }
       },
-      () => fail_writes(since, 600ms, 800ms),
+      () => break_disk(since, 600ms, 800ms),
     )
 
     expect a.lines == tripped_with("probation:0/5") and a.came_at(1s)
@@ -1374,7 +1361,7 @@ test "a probation that sends again before the timeout is judged with the result"
         expect is_down_at(since, 700ms, "C")
         submit_at(since, 900ms, "C")
       },
-      () => fail_writes(since, 600ms, 800ms),
+      () => break_disk(since, 600ms, 800ms),
     )
 
     for heard in [a, c] {
@@ -1393,7 +1380,7 @@ test "a result that waited for the disk doesn't wait for a probation too" {
         for time in [900ms, 1.8s] { expect is_down_at(since, time, "C") }
         submit_at(since, 2.6s, "C")
       },
-      () => fail_writes(since, 500ms, 2s),
+      () => break_disk(since, 500ms, 2s),
     )
 
     expect a.lines == tripped_with("probation:0/5") and 2s <= a.at < 2.2s
@@ -1412,7 +1399,7 @@ test "a healthy channel's ERR down gives a probation the fresh timeout too" {
         submit_at(since, 1.5s, "B")
       },
       () => submit_at(since, 1.3s, "C"),
-      () => fail_writes(since, 600ms, 800ms),
+      () => break_disk(since, 600ms, 800ms),
     )
 
     for heard in [a, b, c] {
@@ -1435,7 +1422,7 @@ test "with no healthy channel, a probation's ERR down puts off the result" {
         expect is_down_at(since, 700ms, "C")
         submit_at(since, 1.5s, "C")
       },
-      () => fail_writes(since, 600ms, 800ms),
+      () => break_disk(since, 600ms, 800ms),
     )
 
     for heard in [b, c] {
@@ -1456,7 +1443,7 @@ test "the next cycle doesn't wait for a probation's extra time, and its result e
         tasks.map(["A", "B"], name => submit_at(since, 1.2s, name, 3))
       },
       () => { expect is_down_at(since, 700ms, "C") },
-      () => fail_writes(since, 600ms, 800ms),
+      () => break_disk(since, 600ms, 800ms),
     )
 
     for heard in replies {
@@ -1488,7 +1475,7 @@ test "a probation's extra time is one timeout from its ERR down, or lasts until 
         expect submit_at(since, 0s, "A").came_at(1s)
         if has_next_cycle { expect submit_at(since, 1.2s, "A", 3).came_at(2.2s) }
       },
-      () => fail_writes(since, 600ms, 800ms),
+      () => break_disk(since, 600ms, 800ms),
     )
 
     expect c.lines[0] == without_b and c.lines[1].ends_with(expected)
@@ -1502,7 +1489,7 @@ test "a probation that has extra time at a restart gets a whole timeout again" {
     _ = tasks.all(
       () => submit_at(since, 0s, "A"),
       () => { expect is_down_at(since, 700ms, "C") },
-      () => fail_writes(since, 600ms, 800ms),
+      () => break_disk(since, 600ms, 800ms),
     )
 
     scenarios.power_loss()
@@ -1544,7 +1531,7 @@ fn Mishap.play(self, c_does: fn(Checkpoint)) -> Aftermath {
         var time = @b_sends_at
         while is_down_at(since, time, "B") { time += b_period }
       },
-      () => fail_writes(since, @from, @until, @fault),
+      () => break_disk(since, @from, @until, @fault, optional: true),
     )
 
     aftermath = Aftermath { heard, standing: standing_at(since, 10s) }

@@ -1,6 +1,6 @@
 // Runs the real main on a simulated network, disk and clock, and talks to it as its clients would.
 import tasks
-import server/scenarios { Checkpoint, checkpoint, start, write_bytes }
+import server/scenarios { Checkpoint, DiskFault, checkpoint, start, write_bytes }
 import ../main
 
 // ## Plants
@@ -148,8 +148,33 @@ pub fn put_on_probation(names: [Str]) {
   }
 }
 
-// ## Time
+// ## Time and the disk
 
-pub fn sleep_until(since: Checkpoint, time: Duration) {
-  _ = tasks.sleep(time - Duration.from_ms(checkpoint().at - since.at))
+pub fn elapsed(since: Checkpoint) -> Duration { Duration.from_ms(checkpoint().at - since.at) }
+
+pub fn sleep_until(since: Checkpoint, time: Duration) { _ = tasks.sleep(time - elapsed(since)) }
+
+// Breaks the disk between these two times, so run it beside the clients. The test fails if nothing
+// runs into the fault, unless that's `optional`. A `:full` disk doesn't end on time, since the
+// store looks for room only once a second.
+pub fn break_disk(
+  since: Checkpoint,
+  from: Duration,
+  until: Duration,
+  fault: DiskFault = :error,
+  optional: Bool = false,
+) {
+  sleep_until(since, from)
+  scenarios.set_disk_fault(fault, optional)
+  sleep_until(since, until)
+  scenarios.set_disk_fault(:ok)
+}
+
+// Submits 50, and again `gap` after each ERR down. Returns the first other reply.
+pub fn keep_submitting(name: Str, cycle: Int, gap: Duration) -> Text {
+  loop {
+    reply = submit_fifty(name, cycle)
+    if reply != "ERR down" { return reply }
+    _ = tasks.sleep(gap - reply_lag)
+  }
 }
