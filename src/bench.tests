@@ -1,6 +1,6 @@
 // Makes up plants, and what three unreliable controllers and an operator might send for them.
 import random { Rng }
-import ./model { Model, Order, Point, Reading, Setup, Step }
+import ./model { Model, Order, Point, Reading, Setup, Step, labels }
 
 fn gauge(name: Text, tolerance: Int, pair_tolerance: Int, safe: Int) -> Point {
   Point { name, is_valve: false, tolerance, pair_tolerance, safe }
@@ -148,8 +148,27 @@ fn Bench.spoiled(edit self, setup: Setup, take reading: Reading) -> Reading {
   reading
 }
 
-// Writes a request, with its points in any order.
-pub fn Bench.line(edit self, setup: Setup, command: Str, cycle: Int, reading: Reading) -> Text {
+// The sender is a channel's label, or "operator".
+pub data Request { sender: Text, line: Text }
+
+// Every step but a timeout is some client's request.
+pub fn Bench.request(edit self, setup: Setup, step: Step) -> Request {
+  match step {
+    :submit(member, cycle, reading) => Request {
+      sender: labels[member],
+      line: @line(setup, "SUBMIT", cycle, reading),
+    }
+    :adopt(member, cycle, reading) => Request {
+      sender: labels[member],
+      line: @line(setup, "ADOPT", cycle, reading),
+    }
+    :operate(order) => Request { sender: "operator", line: order.line() }
+    :time_out(_, _) => panic("nobody sends a timeout")
+  }
+}
+
+// Writes the points in any order.
+fn Bench.line(edit self, setup: Setup, command: Str, cycle: Int, reading: Reading) -> Text {
   var words = setup.words(reading)
   @rng.shuffle(edit words)
   "{command} {cycle} {words.join(" ")}"

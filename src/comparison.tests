@@ -1,26 +1,26 @@
 // Compares the voter with the model, from the text of a config and of each request to the reply.
 import json
-import ./bench { Bench, mixed_setup, random_setup, small_setup }
+import ./bench { Bench, Request, mixed_setup, random_setup, small_setup }
 import ./channel { Channel }
-import ./model { Model, Setup }
+import ./model { Model, Setup, labels }
 import ./plant { Plant }
 import ./protocol
 import ./voter { Voter }
 
-fn sender(member: Int?) -> Channel {
-  Channel.all[member else panic("the operator has no channel")]
+fn channel_of(request: Request) -> Channel {
+  Channel.all[labels.find(request.sender) else panic("the operator has no channel")]
 }
 
-// Returns the error, if the request is refused. With no member, it's the operator's.
-fn send(edit voter: Voter, member: Int?, line: Str) -> Text? {
+// Returns the error, if the request is refused.
+fn send(edit voter: Voter, request: Request) -> Text? {
   {
-    match protocol.parse(voter.plant, line) {
-      :submit(ballot) => voter.submit(sender(member), ballot)
-      :adopt(cycle, values) => voter.adopt(sender(member), cycle, values)
+    match protocol.parse(voter.plant, request.line) {
+      :submit(ballot) => voter.submit(channel_of(request), ballot)
+      :adopt(cycle, values) => voter.adopt(channel_of(request), cycle, values)
       :operate(:reset(cycle)) => voter.reset(cycle)
       :operate(:remove(named)) => voter.remove(named)
       :operate(:restore(named)) => voter.restore(named)
-      :status | :result(_) => panic("{line} was read as a query")
+      :status | :result(_) => panic("{request.line} was read as a query")
     }
   } catch refusal {
     return protocol.format_refusal(refusal)
@@ -50,11 +50,8 @@ fn compare(
 
     step = bench.next_step(model)
     refusal = match step {
-      :submit(member, cycle, reading) =>
-        send(edit voter, member, bench.line(setup, "SUBMIT", cycle, reading))
-      :adopt(member, cycle, reading) =>
-        send(edit voter, member, bench.line(setup, "ADOPT", cycle, reading))
-      :operate(order) => send(edit voter, none, order.line())
+      :submit(_, _, _) | :adopt(_, _, _) | :operate(_) =>
+        send(edit voter, bench.request(setup, step))
       :time_out(cycle, spared) => {
         voter.time_out(cycle, spared.map(member => Channel.all[member]))
         none
