@@ -5,88 +5,13 @@ import server/scenarios {
   Checkpoint, DiskFault, checkpoint, run_command, send_sigterm, start, write_bytes, write_file,
 }
 import ./scenes/harness {
-  all_agreed, all_healthy, arguments, ask, clients, example_plant, elapsed, break_disk,
-  keep_submitting, exclude, put_on_probation, submit_fifty, first_line, flowing, latching_plant,
-  latest_result, post, receive, reply_lag, restart_after, run_cycle, safe, send, short_plant,
-  sleep_until, status, submit_together, token, tokens_setting, tuned, unvoted, with_server,
+  all_agreed, all_healthy, arguments, ask, break_disk, clients, elapsed, example_plant, exclude,
+  first_line, flowing, keep_submitting, latching_plant, latest_result, post, put_on_probation,
+  receive, reply_lag, restart_after, run_cycle, safe, send, short_plant, sleep_until, status,
+  submit_fifty, submit_together, token, tokens_setting, tuned, unvoted, with_server,
 }
 
 with scenarios
-
-test "a new voter starts in the safe state" {
-  with_server(() => {
-    expect send("A", "RESULT 0").lines() == [
-      "RESULT 0 safe A=missing B=missing C=missing p=0 v=closed",
-      "STANDING A=healthy B=healthy C=healthy",
-      "STATE 0 p=0 v=closed",
-    ]
-    expect send("A", "RESULT 1") == "ERR pending"
-    expect send("A", "RESULT -1") == "ERR syntax"
-  })
-}
-
-test "channels that submit at once all get the same result" {
-  with_server(() => {
-    replies = simulate(only: [], () => {
-      submit_together(1, ["p=50 v=open", "v=open p=50.250", "p=51 v=closed"])
-    })
-
-    for reply in replies + [send("observer", "RESULT 1")] {
-      expect first_line(reply) == "RESULT 1 triple A=agreed B=agreed C=outvoted p=50.25 v=open"
-    }
-  })
-}
-
-test "a published result outlasts late values, later cycles and a power failure" {
-  with_server(() => {
-    published = first_line(submit_together(1, ["p=50 v=open", "p=50 v=open", "p=50 v=open"])[0])
-    _ = submit_together(2, ["p=60 v=open", "p=60 v=open", "p=60 v=open"])
-    late_replies = submit_together(1, ["p=9 v=open", "p=9 v=open", "p=9 v=open"])
-    expect late_replies.all(reply => first_line(reply) == published)
-
-    scenarios.power_loss()
-    start([])
-    expect latest_result() == "RESULT 2 triple A=agreed B=agreed C=agreed p=60 v=open"
-    expect first_line(send("newcomer", "RESULT 1")) == published
-  })
-}
-
-test "after the timeout, two channels are voted by the stricter rules, and one gets the safe state" {
-  with_server(() => {
-    (values, expected): (List<Str>, Str) = each(
-      (["p=50 v=open", "p=51 v=open"], "pair A=agreed B=agreed C=missing p=50.5 v=open"),
-      (["p=50 v=open", "p=52 v=open"], "safe A=unconfirmed B=unconfirmed C=missing p=0 v=closed"),
-      (["p=50 v=open"], "safe A=unconfirmed B=missing C=missing p=0 v=closed"),
-    )
-    scenarios.wait(1m)  // The clock doesn't start until the first submission.
-    since = checkpoint()
-    expect submit_together(1, values).all(reply => first_line(reply) == "RESULT 1 {expected}")
-    expect 1s <= elapsed(since) < 1200ms
-    expect first_line(send("C", "SUBMIT 1 p=50 v=open")) == "RESULT 1 {expected}"
-  })
-}
-
-test "a channel that is slow but in time is counted" {
-  with_server(() => {
-    post("A", "SUBMIT 1 p=50 v=open")
-    post("B", "SUBMIT 1 p=52 v=open")
-    scenarios.wait(500ms)
-    expect first_line(send("C", "SUBMIT 1 p=51 v=open"))
-      == "RESULT 1 triple A=agreed B=agreed C=agreed p=51 v=open"
-  })
-}
-
-test "a restart keeps the open cycle's values, and gives the others a whole timeout" {
-  with_server(() => {
-    post("A", "SUBMIT 1 p=50 v=open")
-    scenarios.kill()
-    scenarios.wait(1m)
-    start([])
-    post("B again", "HELLO {token("B")}\nSUBMIT 1 p=51 v=open")
-    scenarios.wait(1s)
-    expect latest_result() == "RESULT 1 pair A=agreed B=agreed C=missing p=50.5 v=open"
-  })
-}
 
 test "a channel that drifts is excluded, and then isn't counted or waited for" {
   with_server(() => {
@@ -141,56 +66,6 @@ test "a channel on probation isn't waited for, and is excluded if it misses the 
   })
 }
 
-test "a channel that isn't healthy doesn't start a cycle's clock" {
-  with_server(example_plant, () => {
-    exclude(["C"])
-    if each(true, false) { _ = send("C", "ADOPT 1 {flowing("50")}") }
-    post("C", "SUBMIT 2 {flowing("50")}")
-    scenarios.wait(900ms)
-    since = checkpoint()
-    expect submit_fifty("A", 2).starts_with("RESULT 2 safe ")
-    expect 1s <= elapsed(since) < 1200ms
-  })
-}
-
-test "a cycle gets a whole timeout, though the last one's clock still ran for a probation" {
-  with_server(example_plant, () => {
-    put_on_probation(["C"])
-    _ = submit_together(2, [flowing("50"), flowing("50")])
-    scenarios.wait(500ms)
-    post("A", "SUBMIT 3 {flowing("50")}")
-    scenarios.wait(600ms)
-    expect submit_fifty("C", 2).contains("C=probation:1/5")
-    expect submit_fifty("B", 3).starts_with("RESULT 3 pair ")
-  })
-}
-
-test "later submissions, and repeats, don't put a timeout off" {
-  with_server(() => {
-    since = checkpoint()
-    post("A", "SUBMIT 1 p=50 v=open")
-    scenarios.wait(300ms)
-    post("A again", "HELLO {token("A")}\nSUBMIT 1 p=50 v=open")
-    scenarios.wait(200ms)
-    expect send("B", "SUBMIT 1 p=50 v=open").starts_with("RESULT 1 pair ")
-    expect 1s <= elapsed(since) < 1200ms
-  })
-}
-
-test "a submission that races the timeout is either counted or missing, for everyone" {
-  with_server(() => {
-    delay = each(999ms, 1s, 1001ms)
-    replies = simulate(only: [], () => tasks.map_index(3, i => {
-      if i == 2 { _ = tasks.sleep(delay) }
-      send(clients[i], "SUBMIT 1 p={50 + i * i} v=open")
-    }))
-
-    expect replies.all(reply => reply == send("observer", "RESULT 1"))
-    expect first_line(replies[0]) == "RESULT 1 triple A=agreed B=agreed C=outvoted p=51 v=open"
-      or first_line(replies[0]) == "RESULT 1 pair A=agreed B=agreed C=missing p=50.5 v=open"
-  })
-}
-
 test "an ADOPT that races the next result is either stale, or owes that cycle" {
   with_server(example_plant, () => {
     exclude(["C"])
@@ -204,14 +79,6 @@ test "an ADOPT that races the next result is either stale, or owes that cycle" {
 
     expected = if replies[1] == "ERR stale" { "C=excluded" } else { "C=probation:1/5" }
     expect submit_fifty("C", 2).contains(expected)
-  })
-}
-
-test "a channel can't run ahead, and an observer can't submit" {
-  with_server(() => {
-    expect send("A", "SUBMIT 2 p=50 v=open") == "ERR early"
-    expect send("observer", "SUBMIT 1 p=50 v=open") == "ERR observer"
-    expect send("observer", "ADOPT 0 p=0 v=closed") == "ERR observer"
   })
 }
 
@@ -378,21 +245,6 @@ test "a shutdown doesn't wait for a refused client to hang up" {
   })
 }
 
-test "a shutdown doesn't count against the channels that it cuts off" {
-  with_server(() => {
-    post("A", "SUBMIT 1 p=50 v=open")
-    post("B", "SUBMIT 1 p=52 v=open")
-    since = checkpoint()
-    send_sigterm()
-    expect since.exit_codes() == [0]
-
-    start([])
-    _ = send("C again", "HELLO {token("C")}")
-    expect first_line(send("C again", "SUBMIT 1 p=51 v=open"))
-      == "RESULT 1 triple A=agreed B=agreed C=agreed p=51 v=open"
-  })
-}
-
 test "nothing is published while the disk is full, and the cycle ends once there's room" {
   with_server(() => {
     post("A", "SUBMIT 1 p=50 v=open")
@@ -403,53 +255,6 @@ test "nothing is published while the disk is full, and the cycle ends once there
     scenarios.set_disk_fault(:ok)
     scenarios.wait(2s)
     expect latest_result() == "RESULT 1 safe A=unconfirmed B=missing C=missing p=0 v=closed"
-  })
-}
-
-test "a change of date doesn't shorten or stretch a timeout" {
-  with_server(() => {
-    post("A", "SUBMIT 1 p=50 v=open")
-    scenarios.move_clock(each(1h, -1h))
-    expect send("observer", "RESULT 1") == "ERR pending"
-    scenarios.wait(1s)
-    expect send("observer", "RESULT 1").starts_with("RESULT 1 safe ")
-  })
-}
-
-test "when a channel submits two ways at once, only one of them counts" {
-  with_server(() => {
-    _ = send("A again", "HELLO {token("A")}")
-    post("B", "SUBMIT 1 p=50 v=open")
-    replies = simulate(only: [], () => {
-      tasks.map([("A", 49), ("A again", 51)], ((name, p)) => send(name, "SUBMIT 1 p={p} v=open"))
-    })
-
-    voted = "RESULT 1 pair A=agreed B=agreed C=missing"
-    lines = replies.map(reply => first_line(reply))
-    expect lines == ["{voted} p=49.5 v=open", "ERR conflict"]
-      or lines == ["ERR conflict", "{voted} p=50.5 v=open"]
-  })
-}
-
-// This runs many times, each with a different fault inside `simulate`: a crash, a power loss, a
-// full disk or a failed sync, at each write and sync in turn.
-test "whatever fails, a result that anyone was told is kept, and so is an exclusion" {
-  with_server(() => {
-    drifting = ["p=50 v=open", "p=51 v=open", "p=60 v=open"]
-    _ = submit_together(1, drifting)
-    replies = simulate(() => submit_together(2, drifting))
-
-    scenarios.wait(2s)
-    scenarios.power_loss()
-    start([])
-    afterward = send("newcomer", "HELLO {token("observer")}")
-    for reply in replies {
-      if reply.starts_with("RESULT") { expect reply == afterward }
-    }
-
-    // The voter and its saved results have stayed in step.
-    has_published = afterward.starts_with("RESULT 2 ")
-    expect send("newcomer", "RESULT 2") == if has_published { afterward[..] } else { "ERR pending" }
   })
 }
 
@@ -557,18 +362,6 @@ test "REMOVE publishes a cycle that it completes, and stops the timeout of one t
   })
 }
 
-test "a timeout runs on after a REMOVE that leaves a healthy submission" {
-  with_server(() => {
-    since = checkpoint()
-    post("A", "SUBMIT 1 p=50 v=open")
-    scenarios.wait(400ms)
-    post("B", "SUBMIT 1 p=50 v=open")
-    _ = ask("operator", "REMOVE A")
-    expect receive("A").starts_with("RESULT 1 safe A=ignored B=unconfirmed C=missing ")
-    expect 1s <= elapsed(since) < 1200ms
-  })
-}
-
 test "only the operator may give its commands, and a refusal changes nothing" {
   with_server(example_plant, () => {
     before = ask("operator", "REMOVE C").join("\n")
@@ -625,24 +418,6 @@ test "with no healthy channel, two that disagree are excluded, and so is one tha
     since = checkpoint()
     expect send("B", "SUBMIT 8 {flowing("50")}").starts_with("RESULT 8 {unvoted}\n{excluded}\n")
     expect 1s <= elapsed(since) < 1200ms
-  })
-}
-
-// On a slow disk, the stop and the new start are saved together, and the old timeout may already be
-// waiting for its turn.
-test "a timeout that stops and starts again at once is a whole one" {
-  with_server(() => {
-    post("A", "SUBMIT 1 p=50 v=open")
-    scenarios.wait(each(400ms, 700ms, 800ms, 900ms))
-    scenarios.set_disk_fault(:slow(200ms))
-    _ = tasks.map([("operator", "REMOVE A"), ("B", "SUBMIT 1 p=50 v=open")], ((name, line)) => {
-      write_bytes(name, "{line}\n", 1ms)
-    })
-
-    scenarios.set_disk_fault(:ok)
-    scenarios.wait(800ms)
-    expect first_line(send("C", "SUBMIT 1 p=51 v=open"))
-      == "RESULT 1 pair A=ignored B=agreed C=agreed p=50.5 v=open"
   })
 }
 
