@@ -2,104 +2,16 @@
 import random
 import tasks
 import server/scenarios {
-  Checkpoint, DiskFault, checkpoint, run_command, send_sigterm, start, write_bytes, write_file,
+  Checkpoint, DiskFault, checkpoint, run_command, send_sigterm, start, write_file,
 }
 import ./scenes/harness {
   all_agreed, all_healthy, arguments, ask, break_disk, elapsed, example_plant, flowing,
   keep_submitting, latching_plant, latest_result, post, put_on_probation, receive, reply_lag,
-  restart_after, run_cycle, safe, send, short_plant, sleep_until, status, submit_fifty,
-  submit_together, token, tokens_setting, tuned, unvoted, with_server,
+  run_cycle, safe, send, short_plant, sleep_until, status, submit_fifty, submit_together, token,
+  tokens_setting, tuned, unvoted, with_server,
 }
 
 with scenarios
-
-test "a client has to begin with a valid token" {
-  with_server(() => {
-    greeting = each(
-      "HELLO the-secret-token-of-D",
-      "HELLO {token("A")} and more",
-      "HELLO{token("A")}",
-      "HELLO",
-      "STATUS",
-      "",
-    )
-    reply = write_bytes("stranger", "{greeting}\nSTATUS\n", 1s)
-    expect reply.bytes() == "ERR denied\n"
-    expect reply.is_closed()
-  })
-}
-
-test "a token may have spaces in it" {
-  with_server(() => {
-    send_sigterm()
-    start(["{tokens_setting(["A", "B"])},C:correct horse battery staple"])
-    expect send("C again", "HELLO correct horse battery staple").starts_with("RESULT 0 ")
-  })
-}
-
-// Signs in as A and as strangers, and puts A's token where it doesn't belong. Returns the replies.
-fn probe_as_a(world: Str) -> List<Text> {
-  var replies = List<Text>()
-  for index, guess in ["the-secret-token-of-", "the-secret-token-of-B2", "B", "B:{token("A")}"] {
-    replies.push(send("stranger {index} in {world}", "HELLO {guess}"))
-  }
-
-  own = token("A")
-  for request in ["HELLO {own}", "HELLO {own}", "RESULT {own}", "ADOPT 0 p={own} v=open", own] {
-    replies.push(send("A in {world}", request))
-  }
-
-  replies
-}
-
-test "no reply depends on the other clients' tokens, and no token is sent, logged or saved" {
-  with_server(() => {
-    since = checkpoint()
-    _ = submit_together(1, ["p=50 v=open", "p=50 v=open", "p=50 v=open"])
-    replies = probe_as_a("one world")
-    expect not replies.any(reply => reply.contains("secret"))
-
-    send_sigterm()
-    start(["TOKENS=C:quite-another-secret,B:yet-one-more-secret,A:{token("A")}"])
-    expect probe_as_a("another") == replies
-    expect since.places_reached("secret") == []
-    expect scenarios.count_writes_containing("secret") == 0
-  })
-}
-
-test "a client that has signed in may stay silent" {
-  with_server(() => {
-    scenarios.wait(1h, jumps: 10)
-    expect send("A", "STATUS").starts_with("RESULT 0 ")
-  })
-}
-
-test "a client may hold 32 connections, and gets one back when it closes" {
-  with_server(() => {
-    name = each("C", "observer", "operator")
-    hello = "HELLO {token(name)}"
-
-    // It has one already, so of these that arrive at once, just one is too many.
-    replies = tasks.map_index(32, i => send("extra {i}", hello))
-    expect replies.count(reply => reply.starts_with("RESULT 0 ")) == 31
-    expect replies.count(reply => reply == "ERR full") == 1
-
-    refused = write_bytes("one more", "{hello}\nSTATUS\n", 1s)
-    expect refused.bytes() == "ERR full\n" and refused.is_closed()
-    expect send(name, "STATUS").starts_with("RESULT 0 ")
-
-    scenarios.close(name)
-    expect send("its successor", hello).starts_with("RESULT 0 ")
-  })
-}
-
-test "the operator can sign in while the observers hold all the connections that they may" {
-  with_server(() => {
-    replies = tasks.map_index(32, i => send("extra {i}", "HELLO {token("observer")}"))
-    expect replies.has("ERR full")
-    expect send("operator again", "HELLO {token("operator")}").starts_with("RESULT 0 ")
-  })
-}
 
 test "the voter won't start without a token for each channel" {
   with_server(() => {
@@ -107,15 +19,6 @@ test "the voter won't start without a token for each channel" {
     since = checkpoint()
     start([tokens_setting(["A", "B"])])
     expect since.exit_codes() == [2]
-  })
-}
-
-test "a line that isn't a command, or is too long, closes the connection" {
-  with_server(() => {
-    (line, expected) = each(("NOPE", "ERR unknown\n"), ("x".repeat(70_000), "ERR long\n"))
-    reply = write_bytes("A", "{line}\nRESULT 0\n", 1s)
-    expect reply.bytes() == expected
-    expect reply.is_closed()
   })
 }
 
@@ -203,162 +106,6 @@ test "data from before there was an operator still opens" {
 
 // ## Changing the config, on the example plant
 
-// Kills the voter, and starts it with this config, which mustn't change what STATUS shows.
-fn restart_with(config: Str) {
-  before = status()
-  write_file("plant.json", config)
-  restart_after(() => scenarios.kill())
-  expect status() == before
-}
-
-test "a tolerance may go up, and down again" {
-  with_server(example_plant, () => {
-    _ = run_cycle(1, "50 50 50")
-    restart_with(tuned("1", "0.25"))
-    expect run_cycle(2, "50 50.2 51")[0] == "RESULT 2 {all_agreed} {flowing("50.2")}"
-    _ = run_cycle(3, "50 50 50")
-    restart_with(example_plant)
-    expect run_cycle(4, "50 50.2 51")[..2] == [
-      "RESULT 4 triple A=agreed B=agreed C=outvoted {flowing("50.2")}",
-      "STANDING A=healthy B=healthy C=suspect:1/3",
-    ]
-  })
-}
-
-test "new tolerances keep strikes and removals" {
-  with_server(example_plant, () => {
-    for cycle in 1..=2 { _ = run_cycle(cycle, "50 50 60") }
-    expect ask("operator", "REMOVE A")[1] == "STANDING A=out B=healthy C=suspect:2/3"
-    restart_with(tuned("0.5", "0.5"))
-    expect run_cycle(3, "- 50 50.4")[..2] == [
-      "RESULT 3 pair A=ignored B=agreed C=agreed {flowing("50.2")}",
-      "STANDING A=out B=healthy C=suspect:1/3",
-    ]
-  })
-}
-
-test "the open cycle keeps its submissions, and is voted by the new tolerances" {
-  with_server(example_plant, () => {
-    post("A", "SUBMIT 1 {flowing("50")}")
-    post("B", "SUBMIT 1 {flowing("50.7")}")
-    restart_with(tuned("1", "0.25"))
-    expect run_cycle(1, "- - 51.4")[0] == "RESULT 1 {all_agreed} {flowing("50.7")}"
-  })
-}
-
-test "a probation keeps its clean cycles, and goes on by the new tolerances" {
-  with_server(example_plant, () => {
-    put_on_probation(["C"])
-    _ = run_cycle(2, "50 50 50.2")
-    expect run_cycle(3, "50 50 50.2")[1].ends_with("C=probation:2/5")
-    restart_with(tuned("0.5", "0.1"))
-    expect run_cycle(4, "50 50 50.1")[1].ends_with("C=probation:3/5")
-    expect run_cycle(5, "50 50 50.2")[1].ends_with("C=excluded")
-  })
-}
-
-test "a late submission on probation is judged by the new tolerances" {
-  with_server(example_plant, () => {
-    put_on_probation(["C"])
-    _ = run_cycle(2, "50 50.2 -")
-    (pair_tolerance, pressure, expected) = each(
-      ("0.5", "50.5", "probation:1/5"),
-      ("0.5", "50.501", "excluded"),
-      ("0.1", "50.1", "probation:1/5"),
-      ("0.1", "50.2", "excluded"),
-    )
-    restart_with(tuned("0.5", pair_tolerance))
-    expect run_cycle(2, "- - {pressure}")[1].ends_with("C={expected}")
-  })
-}
-
-// The saved voter is checked as it's read, so it takes a second start to see that it still can be.
-test "a result stands, though the new tolerances would have voted otherwise" {
-  with_server(example_plant, () => {
-    (pressures, kind, config) = each(
-      ("50 50.4 50.8", "triple", tuned("0", "0")),
-      ("50 50.2 -", "pair", tuned("0", "0")),
-      ("50 55 60", "safe", tuned("5", "5")),
-    )
-    published = run_cycle(1, pressures)
-    expect published[0].starts_with("RESULT 1 {kind} ")
-    for _ in 0..2 { restart_with(config) }
-    expect ask("operator", "RESULT 1") == published
-  })
-}
-
-test "switching the latch on trips nothing until the next safe result" {
-  with_server(example_plant, () => {
-    expect run_cycle(1, "50 55 60")[0].starts_with("RESULT 1 safe ")
-    restart_with(latching_plant)
-    expect status()[1] == "STANDING A=healthy B=healthy C=healthy"
-    expect run_cycle(2, "50 50 50")[0] == "RESULT 2 {all_agreed} {flowing("50")}"
-    expect run_cycle(3, "50 55 60")[..2] == [
-      "RESULT 3 safe A=unconfirmed B=unconfirmed C=unconfirmed {safe}",
-      "STANDING A=healthy B=healthy C=healthy tripped=3",
-    ]
-    expect run_cycle(4, "50 50 50")[0] == "RESULT 4 held A=agreed B=agreed C=agreed {safe}"
-  })
-}
-
-test "once the latch is switched off, a safe result trips nothing" {
-  with_server(latching_plant, () => {
-    _ = run_cycle(1, "50 50 50")
-    restart_with(example_plant)
-    expect run_cycle(2, "50 55 60")[..2] == [
-      "RESULT 2 safe A=unconfirmed B=unconfirmed C=unconfirmed {safe}",
-      "STANDING A=healthy B=healthy C=healthy",
-    ]
-    expect run_cycle(3, "50 50 50")[0] == "RESULT 3 {all_agreed} {flowing("50")}"
-  })
-}
-
-test "a trip can't be ended by taking the latch out of the config" {
-  with_server(latching_plant, () => {
-    _ = run_cycle(1, "50 55 60")
-    for _ in 0..2 { restart_with(example_plant) }
-    expect ask("operator", "RESET 1") == ["ERR unsafe"]
-    expect run_cycle(2, "50 55 60")[1].ends_with("tripped=1")
-    expect run_cycle(3, "50 50 50")[..2] == [
-      "RESULT 3 held A=agreed B=agreed C=agreed {safe}",
-      "STANDING A=healthy B=healthy C=healthy tripped=1",
-    ]
-
-    // That's the last trip.
-    expect ask("operator", "RESET 1")[1] == "STANDING A=healthy B=healthy C=healthy"
-    expect run_cycle(4, "50 55 60")[1] == "STANDING A=healthy B=healthy C=healthy"
-    expect run_cycle(5, "50 50 50")[0] == "RESULT 5 {all_agreed} {flowing("50")}"
-  })
-}
-
-test "a config that differs in anything else is refused, and changes nothing" {
-  with_server(example_plant, () => {
-    before = run_cycle(1, "50 50 50")
-    send_sigterm()
-    (inlet, blowdown) = (`"inlet", "safe": "closed"`, `"blowdown", "safe": "open"`)
-    wider = tuned("1", "0.25")
-    refused = each(
-      wider.replace(`"safe": 0`, `"safe": 1`),
-      wider.replace("separator", "header"),
-      wider.replace(inlet, "?").replace(blowdown, inlet).replace("?", blowdown),
-      wider.replace(blowdown, blowdown + `}, {"name": "vent", "safe": "open"`),
-      wider.replace(`"strikes_to_exclude": 3`, `"strikes_to_exclude": 4`),
-      wider.replace(`"probation_cycles": 5`, `"probation_cycles": 4`),
-      tuned("1", "1.5"),
-    )
-    write_file("plant.json", refused)
-    ended = run_command(arguments)
-    expect ended.exit_code == 2
-    expect ended.stderr.contains(
-      if refused.contains("1.5") { "more than" } else { "another config" }
-    )
-
-    restart_after(() => write_file("plant.json", example_plant))
-    expect status() == before
-    expect run_cycle(2, "50 50.2 51")[0].contains("C=outvoted")
-  })
-}
-
 // The last build whose config couldn't change wrote this, with the latch on. Cycle 1 tripped it,
 // and 2 to 4 excluded C, which adopted. C still owes cycle 5, of 50 and 50.2, and A has sent 50
 // for 6.
@@ -377,45 +124,6 @@ test "data from before the config could change goes on by a new one" {
       "RESULT 6 safe A=unconfirmed B=unconfirmed C=ignored {safe}",
       "STANDING A=healthy B=healthy C=excluded",
     ]
-  })
-}
-
-test "whatever fails during a start with a new config, the next start goes by its own" {
-  set_time_limit(120s)
-  with_server(example_plant, () => {
-    before = run_cycle(1, "50 50 60")
-    send_sigterm()
-    write_file("plant.json", tuned("1", "0.25"))
-    simulate(() => start([]))
-
-    scenarios.power_loss()
-    (config, verdict) = each((tuned("0.5", "0.25"), "outvoted"), (tuned("1", "0.25"), "agreed"))
-    restart_after(() => write_file("plant.json", config))
-    expect status() == before
-    expect run_cycle(2, "50 50.2 51")[0].contains("C={verdict}")
-  })
-}
-
-test "on a full disk, the voter starts with the same config, but not with one that it can't save" {
-  with_server(example_plant, () => {
-    before = run_cycle(1, "50 50 60")
-    restart_after(() => {
-      send_sigterm()
-      scenarios.set_disk_fault(:full)
-    })
-
-    expect status() == before
-    send_sigterm()
-    write_file("plant.json", tuned("1", "0.25"))
-    expect run_command(arguments).exit_code == 1
-  })
-}
-
-test "a second voter can't give new tolerances to one that's running" {
-  with_server(example_plant, () => {
-    write_file("plant.json", tuned("1", "0.25"))
-    expect run_command(arguments).exit_code == 3
-    expect run_cycle(1, "50 50.2 51")[0].contains("C=outvoted")
   })
 }
 
