@@ -2,7 +2,10 @@
 // have the crowds, which need real sockets.
 import tasks
 import server/scenarios { checkpoint, send_sigterm, start, write_bytes }
-import ./harness { send, submit_together, token, tokens_setting, with_server }
+import ./harness {
+  all_agreed, all_healthy, ask, cycle_zero, example_plant, exchange, first_line, flowing, receive,
+  safe, send, sleep_until, submit_fifty, submit_together, token, tokens_setting, with_server,
+}
 
 with scenarios
 
@@ -47,6 +50,14 @@ test "a token may have spaces in it" {
   })
 }
 
+test "a second HELLO doesn't change who a client is" {
+  with_server(example_plant, () => {
+    expect send("A", "HELLO {token("operator")}") == "ERR syntax"
+    expect send("A", "REMOVE B") == "ERR forbidden"
+    expect ask("A", "STATUS")[..2] == [cycle_zero, all_healthy]
+  })
+}
+
 test "no reply depends on the other clients' tokens, and no token is sent, logged or saved" {
   with_server(() => {
     since = checkpoint()
@@ -68,6 +79,19 @@ test "a client that has signed in may stay silent" {
   with_server(() => {
     scenarios.wait(1h, jumps: 10)
     expect send("A", "STATUS").starts_with("RESULT 0 ")
+  })
+}
+
+test "requests that come in one write, with CR LF, are answered in turn" {
+  with_server(example_plant, () => {
+    since = checkpoint()
+    requests = "HELLO {token("A")}\r\nSUBMIT 1 {flowing("50")}\r\nSTATUS\r\n"
+    expect exchange("A again", requests) == "{cycle_zero}\n{all_healthy}\nSTATE 0 {safe}\n"
+
+    sleep_until(since, 200ms)
+    voted = tasks.map(["B", "C"], name => submit_fifty(name, 1))[0]
+    expect first_line(voted) == "RESULT 1 {all_agreed} {flowing("50")}"
+    expect receive("A again") == "{voted}\n{voted}"
   })
 }
 

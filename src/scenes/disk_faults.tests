@@ -68,6 +68,29 @@ test "a late probation that keeps sending through a disk fault goes on" {
   })
 }
 
+test "a SUBMIT gives up at its usual time while the timeout is put off, and still counts" {
+  with_server(example_plant, () => {
+    since = checkpoint()
+    (_, _, replies) = tasks.all(
+      () => break_disk(since, 300ms, 7s),
+      () => {
+        expect submit_fifty("A", 1) == "ERR pending"
+        expect 6s <= elapsed(since) < 6.2s
+      },
+      () => {
+        sleep_until(since, 500ms)
+        tasks.map(["B", "C"], name => keep_submitting(name, 1, 500ms))
+      },
+    )
+
+    for reply in replies {
+      expect reply.starts_with("RESULT 1 {all_agreed} {flowing("50")}\n")
+    }
+
+    expect elapsed(since) < 7.8s
+  })
+}
+
 test "no disk fault costs a channel that sends in time" (outage: Outage, b: Pace, c: Pace) {
   set_time_limit(120s)
   with_server(example_plant, () => {

@@ -28,6 +28,7 @@ pub fn tuned(tolerance: Str, pair_tolerance: Str) -> Text {
 pub fn flowing(separator: Str) -> Text { "separator={separator} inlet=open blowdown=closed" }
 
 pub const safe = "separator=0 inlet=closed blowdown=open"
+pub const cycle_zero = "RESULT 0 safe A=missing B=missing C=missing {safe}"
 pub const unvoted = "safe A=ignored B=ignored C=ignored {safe}"
 pub const all_agreed = "triple A=agreed B=agreed C=agreed"
 pub const all_healthy = "STANDING A=healthy B=healthy C=healthy"

@@ -25,6 +25,16 @@ test "the operator may read, but not submit or adopt" {
   })
 }
 
+test "values that miss a point get ERR points, even from a token that may not send them" {
+  with_server(example_plant, () => {
+    for name in ["observer", "operator"] {
+      for line in ["SUBMIT 1 separator=50", "ADOPT 0 separator=50"] {
+        expect send(name, line) == "ERR points"
+      }
+    }
+  })
+}
+
 test "only the operator may give its commands, and a refusal changes nothing" {
   with_server(example_plant, () => {
     before = ask("operator", "REMOVE C").join("\n")

@@ -2,8 +2,8 @@
 import tasks
 import server/scenarios { checkpoint, send_sigterm, start, write_bytes }
 import ./harness {
-  ask, clients, elapsed, example_plant, exclude, first_line, flowing, latest_result, post,
-  put_on_probation, receive, send, submit_fifty, submit_together, token, with_server,
+  ask, clients, cycle_zero, elapsed, example_plant, exclude, first_line, flowing, latest_result,
+  post, put_on_probation, receive, send, submit_fifty, submit_together, token, with_server,
 }
 
 with scenarios
@@ -72,6 +72,14 @@ test "a change of date doesn't shorten or stretch a timeout" {
 }
 
 // ## Starting and stopping
+
+test "a SUBMIT for cycle 0 gets its result, and starts no timeout" {
+  with_server(example_plant, () => {
+    expect first_line(submit_fifty("A", 0)) == cycle_zero
+    scenarios.wait(2s)
+    expect send("A", "RESULT 1") == "ERR pending"
+  })
+}
 
 test "a channel that isn't healthy doesn't start a cycle's clock" {
   with_server(example_plant, () => {

@@ -1,7 +1,10 @@
 // A cycle's vote, the submissions that it takes, and that its result never changes.
 import tasks
-import server/scenarios { start }
-import ./harness { first_line, latest_result, post, send, submit_together, token, with_server }
+import server/scenarios { checkpoint, start }
+import ./harness {
+  all_agreed, ask, example_plant, first_line, flowing, latest_result, post, receive, run_cycle,
+  send, sleep_until, submit_together, token, with_server,
+}
 
 with scenarios
 
@@ -53,6 +56,31 @@ test "when a channel submits two ways at once, only one of them counts" {
     lines = replies.map(reply => first_line(reply))
     expect lines == ["{voted} p=49.5 v=open", "ERR conflict"]
       or lines == ["ERR conflict", "{voted} p=50.5 v=open"]
+  })
+}
+
+test "a repeat may write the same pressure another way, and waits for the same result" {
+  with_server(example_plant, () => {
+    for name in ["A again", "A once more"] { _ = send(name, "HELLO {token("A")}") }
+    post("A", "SUBMIT 1 {flowing("50.10000")}")
+    post("A again", "SUBMIT 1 {flowing("50.1")}")
+    expect send("A once more", "SUBMIT 1 {flowing("50.101")}") == "ERR conflict"
+
+    _ = run_cycle(1, "- 50 50.2")
+    for name in ["A", "A again"] {
+      expect first_line(receive(name)) == "RESULT 1 {all_agreed} {flowing("50.1")}"
+    }
+  })
+}
+
+test "a submission counts though its connection has closed" {
+  with_server(example_plant, () => {
+    since = checkpoint()
+    post("A", "SUBMIT 1 {flowing("50.2")}")
+    sleep_until(since, 200ms)
+    scenarios.close("A")
+    post("B", "SUBMIT 1 {flowing("50")}")
+    expect ask("C", "SUBMIT 1 {flowing("50.4")}")[0] == "RESULT 1 {all_agreed} {flowing("50.2")}"
   })
 }
 
