@@ -11,9 +11,10 @@ import server/listener
 import server/rules
 import server/saved_state
 import server/saved_state_disk
-import ./attempts { Attempts, Ledger }
 import ./channel { Channel }
+import ./extra_time { ExtraTime, Grants }
 import ./plant { Plant }
+import ./saving { Attempts, SavingSubmits, SavingTimeout, TimeoutSlot }
 import ./state { database }
 import ./talk
 import ./timer
@@ -49,7 +50,7 @@ fn main() {
       )
     }
 
-    with Attempts = Ledger() {
+    with ExtraTime = Grants(), SavingSubmits = Attempts(), SavingTimeout = TimeoutSlot() {
       database.upkeep().run(() => serve(options.listen, tokens, options.timeout))
     }
   }

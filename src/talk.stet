@@ -7,12 +7,13 @@ import server/config
 import server/listener
 import server/slots
 import server/store
-import ./attempts { Attempts }
 import ./channel { Ballot, Channel, Cycle }
+import ./extra_time { ExtraTime }
 import ./plant { Values }
 import ./protocol { Command }
 import ./refusal { Refusal }
 import ./role { Role }
+import ./saving { SavingSubmits, SavingTimeout }
 import ./state { database }
 import ./timer
 import ./voter { Voter }
@@ -176,7 +177,9 @@ fn respond(client: Role, line: [u8], timeout: Duration) -> Text {
   claim never uses Voter.remove except [operate]
   claim never uses Voter.restore except [operate]
   claim never uses Voter.time_out
-  claim never uses Attempts except [submit]
+  claim never uses ExtraTime except [submit]
+  claim never uses SavingSubmits except [submit]
+  claim never uses SavingTimeout except [submit]
 
   request = protocol.parse(database.state().current().plant, line)
   match request {
@@ -190,12 +193,18 @@ fn respond(client: Role, line: [u8], timeout: Duration) -> Text {
 
 fn submit(from: Channel, ballot: Ballot, timeout: Duration) -> Text {
   claim before Voter.submit(_, sender, sent) { sender == from and sent == ballot }
-  claim before timer.allow_for(sender, cycle, _) { sender == from and cycle == ballot.cycle }
-  claim never uses Attempts except [timer.allow_for]
+  claim before timer.save_submit(sender, cycle, _) { sender == from and cycle == ballot.cycle }
+  claim never uses ExtraTime except [timer.save_submit]
+  claim never uses SavingSubmits except [timer.save_submit]
+  claim never uses SavingTimeout except [timer.save_submit]
   claim never uses Voter.adopt
   claim before report(cycle) { cycle == ballot.cycle }
 
-  timer.allow_for(from, ballot.cycle, () => state.change_voter(voter => voter.submit(from, ballot)))
+  timer.save_submit(
+    from,
+    ballot.cycle,
+    () => state.change_voter(voter => voter.submit(from, ballot)),
+  )
   if not state.wait_until(timeout + extra_patience, voter => voter.latest.cycle >= ballot.cycle) {
     fail Refusal.pending
   }

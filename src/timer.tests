@@ -4,12 +4,14 @@ import system { FakeDisk }
 import server/rules
 import server/saved_state
 import server/saved_state_disk
-import ./attempts { Ledger }
 import ./channel { Ballot }
+import ./extra_time { Grants }
 import ./samples { reading, small_plant }
+import ./saving { Attempts, TimeoutSlot }
 import ./state { database }
 
-with Attempts = Ledger(), Fs, Disk, FileInfo, FileControl = FakeDisk.new()
+with ExtraTime = Grants(), SavingSubmits = Attempts(), SavingTimeout = TimeoutSlot()
+with Fs, Disk, FileInfo, FileControl = FakeDisk.new()
 
 fn save(from: Channel) {
   state.change_voter(voter => voter.submit(from, Ballot { cycle: 1, values: reading(50) }))
@@ -25,7 +27,7 @@ test "a timeout waits for a SUBMIT that came in time and would count, and for no
     tasks.cancel_when(
       () => {
         _ = tasks.sleep(900ms)
-        allow_for(sender, 1, () => {
+        save_submit(sender, 1, () => {
           _ = tasks.sleep(5s)
           if is_lost { fail error.new(503, "the disk failed") }
           save(sender)
@@ -59,7 +61,7 @@ test "a probation's SUBMIT that's still being saved holds up no result, and isn'
       () => tasks.all(
         () => {
           _ = tasks.sleep(900ms)
-          allow_for(:c, 1, () => {
+          save_submit(:c, 1, () => {
             _ = tasks.sleep(5s)
             if is_lost { fail error.new(503, "the disk failed") }
             save(:c)
