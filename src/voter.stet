@@ -1,4 +1,7 @@
-// The voter's state from one cycle to the next. Nothing here waits or reads a clock.
+// The voter's state from one cycle to the next, and the decisions that change it. Nothing here
+// waits or reads a clock.
+part voter/clock, voter/terms
+
 import server/store
 import ./channel { Ballot, Channel, Cycle, next_cycle }
 import ./plant { Plant, Values, differ_only_in_tuning }
@@ -105,6 +108,8 @@ pub type Voter {
 
 pub Voter is store.Row
 
+// ## Starting a run, and going on with one
+
 pub fn Voter.new(plant: Plant) -> Voter {
   claim result.plant == plant and result.latest.cycle == 0
   claim vote.is_safe_state(plant, result.latest.outcome.values)
@@ -130,10 +135,28 @@ pub fn Voter.retune(edit self, plant: Plant) -> Bool {
   true
 }
 
+// ## Looking at the voter
+
 // Only one cycle takes ballots at a time.
 pub fn Voter.open_cycle(self) -> Cycle { next_cycle(@latest.cycle) }
 
 pub fn Voter.seat(self, channel: Channel) -> read Seat { @seats[Int(channel)] }
+
+fn has_healthy(seats: [Seat; 3]) -> Bool {
+  claim result == not none_is_healthy(seats)
+
+  seats.any(seat => seat.standing is :healthy(_))
+}
+
+// Whether the open cycle has nobody left to wait for. A lone probation waits for another to adopt.
+fn Voter.has_all_ballots(self) -> Bool {
+  if has_healthy(@seats) { return not @seats.any(seat => seat.is_missing()) }
+
+  on_probation = @seats.count(seat => seat.standing is :probation(_, _))
+  on_probation >= 2 and @seats.count(seat => seat.trial_ballot() is not none) == on_probation
+}
+
+// ## The channels' requests
 
 // Takes a channel's ballot, and publishes the cycle if that was the last one needed. A ballot may
 // be sent again. One that comes after its cycle's result can count only toward a probation.
@@ -224,28 +247,6 @@ pub fn Voter.submit(edit self, channel: Channel, ballot: Ballot) fails Refusal {
   }
 }
 
-fn has_healthy(seats: [Seat; 3]) -> Bool {
-  claim result == not none_is_healthy(seats)
-
-  seats.any(seat => seat.standing is :healthy(_))
-}
-
-// A cycle begins with its first healthy ballot or, if no channel is healthy, its first on
-// probation.
-fn Voter.has_begun(self) -> Bool {
-  if has_healthy(@seats) { return @seats.any(seat => seat.counted_ballot() is not none) }
-
-  @seats.any(seat => seat.trial_ballot() is not none)
-}
-
-// Whether the open cycle has nobody left to wait for. A lone probation waits for another to adopt.
-fn Voter.has_all_ballots(self) -> Bool {
-  if has_healthy(@seats) { return not @seats.any(seat => seat.is_missing()) }
-
-  on_probation = @seats.count(seat => seat.standing is :probation(_, _))
-  on_probation >= 2 and @seats.count(seat => seat.trial_ballot() is not none) == on_probation
-}
-
 // A ballot on probation is judged now if its cycle has been published, and otherwise when it is.
 inline fn Voter.seat_on_trial(self, clean: Int, due: Cycle, ballot: Ballot) -> Seat {
   if ballot.cycle != due { return Seat { standing: :excluded } }
@@ -283,10 +284,7 @@ pub fn Voter.adopt(edit self, channel: Channel, cycle: Cycle, values: Values) fa
   if had_begun and not @has_begun() { @stop_clock() }
 }
 
-fn Voter.stop_clock(edit self) {
-  @clock_stops = @clock_stops +% 1
-  @was_stopped = true
-}
+// ## The operator's commands
 
 // Clears the trip that `cycle` caused, for the results that are published from now on.
 pub fn Voter.reset(edit self, cycle: Cycle) fails Refusal {
@@ -362,50 +360,7 @@ pub fn Voter.restore(edit self, channel: Channel) {
   if @seat(channel).standing is :out { @seats[Int(channel)] = Seat { standing: :excluded } }
 }
 
-// The cycle whose clock is running. That starts when the cycle begins, and runs on after the result
-// for a channel on probation, until the next cycle's starts.
-pub fn Voter.awaited_cycle(self) -> Cycle? {
-  claim never panics except [next_cycle]
-
-  spec has_begun = is_under_way(@seats)
-  spec is_owed = any seat in @seats { seat.standing is :probation(_, due) and due == @latest.cycle }
-  claim (result is not none) == (has_begun or (is_owed and not @was_stopped))
-  claim if result is some(cycle) {
-    cycle == @latest.cycle + if has_begun { 1 } else { 0 }
-  }
-
-  if @has_begun() { return @open_cycle() }
-
-  if not @was_stopped and @seats.any(seat => seat.owes(@latest.cycle)) {
-    @latest.cycle
-  } else {
-    none
-  }
-}
-
-// Whether the clock is running for this cycle, and a ballot for it from this channel would count.
-pub fn Voter.is_waiting_for(self, channel: Channel, cycle: Cycle) -> Bool {
-  claim never panics except [next_cycle]
-
-  // **No influence.** A channel that's excluded or out can't keep a cycle waiting.
-  claim if @seat(channel).standing is :excluded | :out { not result }
-
-  seat = @seat(channel)
-  is_due = seat.owes(cycle) or (seat.standing is :healthy(_) and cycle > @latest.cycle)
-  is_due and seat.ballot is none and @awaited_cycle() == cycle
-}
-
-// Whether a result may wait for this channel.
-pub fn Voter.can_hold_up(self, channel: Channel) -> Bool {
-  claim never panics
-  claim result == sets_pace(@seats, @seat(channel))
-
-  match @seat(channel).standing {
-    :healthy(_) => true
-    :probation(_, _) => not has_healthy(@seats)
-    :excluded | :out => false
-  }
-}
+// ## The end of a cycle
 
 // Stops waiting for a cycle's missing ballots, unless they've arrived since the time ran out. A
 // probation that's `spared` may still send its own, to be judged late, but the result doesn't wait.
@@ -539,225 +494,4 @@ pub proof fn clean_ballot_agrees_with_result(voter: Voter, values: Values) {
   }
 
   claim vote.in_agreement(voter.plant, :pair, values, voter.latest.outcome.values)
-}
-
-// ## The terms that the claims use
-
-spec fn healthy_ballots(seats: [Seat]) -> [Ballot] {
-  seats.filter_map(seat => if seat.standing is :healthy(_) { seat.ballot } else { none })
-}
-
-spec fn with_ballot(seats: [Seat; 3], channel: Channel, ballot: Ballot) -> [Seat; 3] {
-  var changed = seats
-  changed[Int(channel)].ballot = ballot
-  changed
-}
-
-// The seats once a channel has been removed. If it was the last healthy one, every probation ends.
-spec fn without(seats: [Seat; 3], channel: Channel) -> [Seat; 3] {
-  [left_in(seats, 0, channel), left_in(seats, 1, channel), left_in(seats, 2, channel)]
-}
-
-spec fn left_in(seats: [Seat; 3], index: Int, removed: Channel) -> Seat {
-  if index == Int(removed) { return Seat { standing: :out } }
-  was_last = every i in 0..3 { (seats[i].standing is :healthy(_)) == (i == Int(removed)) }
-  is_ended = was_last and seats[index].standing is :probation(_, _)
-  if is_ended { Seat { standing: :excluded } } else { seats[index] }
-}
-
-spec fn none_is_healthy(seats: [Seat; 3]) -> Bool {
-  every seat in seats { seat.standing is not :healthy(_) }
-}
-
-// **Timing.** The healthy channels set a cycle's pace or, if there are none, those on probation.
-spec fn sets_pace(seats: [Seat; 3], seat: Seat) -> Bool {
-  seat.standing is :healthy(_) or (seat.standing is :probation(_, _) and none_is_healthy(seats))
-}
-
-spec fn is_under_way(seats: [Seat; 3]) -> Bool {
-  any seat in seats { sets_pace(seats, seat) and seat.ballot is not none }
-}
-
-spec fn is_complete(seats: [Seat; 3]) -> Bool {
-  are_enough =
-    not none_is_healthy(seats) or seats.count(seat => seat.standing is :probation(_, _)) >= 2
-  are_enough and every seat in seats {
-    if sets_pace(seats, seat) { seat.ballot is not none }
-  }
-}
-
-spec fn notes_each_stop(before: Voter, after: Voter) -> Bool {
-  is_same_cycle = after.latest.cycle == before.latest.cycle
-  stops = is_same_cycle and is_under_way(before.seats) and not is_under_way(after.seats)
-  (after.clock_stops != before.clock_stops) == stops
-    and after.was_stopped == (stops or (is_same_cycle and before.was_stopped))
-}
-
-spec fn contradicts(seat: Seat, ballot: Ballot) -> Bool {
-  seat.ballot is some(first) and first.cycle == ballot.cycle and first.values != ballot.values
-}
-
-// **Trips.** A trip stays as it is, and keeps the plant in the safe state. One begins exactly when
-// a latching plant gets a safe result, and no vote is held without one.
-spec fn follows_latch(before: Voter, after: Voter) -> Bool {
-  if before.trip is not none {
-    return after.trip == before.trip
-      and vote.is_safe_state(after.plant, after.latest.outcome.values)
-  }
-
-  if after.latest.cycle == before.latest.cycle { return after.trip is none }
-  trips = after.plant.latch and after.latest.outcome.rules is none
-  not after.latest.is_held and after.trip == if trips { some(after.latest.cycle) } else { none }
-}
-
-// **Verdicts.** The latest result's word for a channel says what that channel did in the cycle.
-spec fn is_truly_reported(voter: Voter, before: Seat, index: Int) -> Bool {
-  is_healthy = before.standing is :healthy(_)
-  was_counted = is_healthy and before.ballot is not none
-  is_voted = voter.latest.outcome.rules is not none
-  agrees = agrees_with(voter.plant, latest_vote(voter), before)
-  match voter.latest.verdicts[index] {
-    :ignored => not is_healthy
-    :missing => is_healthy and before.ballot is none
-    :unconfirmed => was_counted and not is_voted
-    :agreed => was_counted and agrees
-    :outvoted => was_counted and is_voted and not agrees
-  }
-}
-
-// Channels are judged by the vote, even if a trip held it back.
-spec fn latest_vote(voter: Voter) -> Outcome {
-  vote.vote(voter.plant, voter.counted.map(ballot => ballot.values))
-}
-
-spec fn is_freshly_voted(voter: Voter) -> Bool {
-  if voter.latest.is_held {
-    voter.latest.outcome.rules == latest_vote(voter).rules
-  } else {
-    voter.latest.outcome == latest_vote(voter)
-  }
-}
-
-spec fn agrees_with(plant: Plant, outcome: Outcome, seat: Seat) -> Bool {
-  seat.ballot is some(ballot)
-    and outcome.rules is some(rules)
-    and vote.in_agreement(plant, rules, ballot.values, outcome.values)
-}
-
-// **Probation.** Without adopting, an excluded channel stays excluded. A probation is judged as
-// soon as the cycle that's due has both its ballot and a result. It ends in exclusion exactly when
-// that ballot disagrees with a healthy one, or isn't vouched for while none is healthy, or the
-// cycle is skipped or missed.
-spec fn is_earned(voter: Voter, seats: [Seat; 3], index: Int, timed_out: Cycle?) -> Bool {
-  before = seats[index]
-  after = voter.seats[index].standing
-  if before.standing is :healthy(_) { return after is not :probation(_, _) }
-  :probation(clean, due) = before.standing else return after == before.standing
-
-  if before.ballot is some(ballot) and ballot.cycle == due and voter.latest.cycle == due {
-    was_clean = if none_is_healthy(seats) {
-      is_vouched_for(voter.plant, seats, index, ballot.values)
-    } else {
-      voter.counted.size > 0 and every other in voter.counted {
-        vote.in_agreement(voter.plant, :pair, ballot.values, other.values)
-      }
-    }
-
-    return match after {
-      :excluded => not was_clean
-      :out => false
-      :healthy(strikes) => was_clean and clean + 1 == voter.plant.probation_cycles and strikes == 0
-      :probation(new_clean, new_due) =>
-        was_clean and new_clean == clean + 1 < voter.plant.probation_cycles and new_due == due + 1
-    }
-  }
-
-  is_skipped = before.ballot is some(later) and later.cycle > due
-  is_missed = timed_out == due
-    or voter.latest.cycle > due
-    or (voter.latest.cycle == due and none_is_healthy(seats))
-  if is_skipped or is_missed { after is :excluded } else { after == before.standing }
-}
-
-// Some other channel on probation submitted, and every one that did agrees.
-spec fn is_vouched_for(plant: Plant, seats: [Seat; 3], index: Int, values: Values) -> Bool {
-  has_peer = any i in 0..3 {
-    i != index and seats[i].standing is :probation(_, _) and seats[i].ballot is not none
-  }
-
-  has_peer and every i in 0..3 {
-    if i != index and seats[i].standing is :probation(_, _) and seats[i].ballot is some(other) {
-      vote.in_agreement(plant, :pair, values, other.values)
-    }
-  }
-}
-
-// No method, even one that's added later, can forgive a channel between results, or let one back
-// without a probation that starts from nothing and gains a cycle at a time.
-spec fn takes_no_shortcut(before: Voter, after: Voter, index: Int) -> Bool {
-  now = after.seats[index].standing
-  match before.seats[index].standing {
-    :healthy(strikes) =>
-      after.latest.cycle != before.latest.cycle or now == :healthy(strikes) or now is :out
-    :out => now is :out | :excluded
-    :excluded => now is :out | :excluded | :probation(0, _)
-    :probation(clean, due) => match now {
-      :healthy(_) => clean + 1 == after.plant.probation_cycles and due == after.latest.cycle
-      :probation(new_clean, _) =>
-        new_clean <= clean or (new_clean == clean + 1 and due == after.latest.cycle)
-      :excluded | :out => true
-    }
-  }
-}
-
-// **Strikes.** A healthy channel gets one exactly when it's outvoted or is the only one missing,
-// and is excluded exactly when they reach the limit. It loses just one when it agrees with a voted
-// result, and otherwise keeps them all.
-spec fn is_fairly_judged(voter: Voter, before: [Seat; 3], index: Int) -> Bool {
-  :healthy(strikes) = before[index].standing else return true
-  agrees = agrees_with(voter.plant, latest_vote(voter), before[index])
-  is_at_fault = if before[index].ballot is none {
-    before.count(seat => seat.standing is :healthy(_) and seat.ballot is none) == 1
-  } else {
-    voter.latest.outcome.rules is not none and not agrees
-  }
-
-  is_forgiven = strikes > 0 and agrees
-  owed = if is_at_fault { strikes + 1 } else if is_forgiven { strikes - 1 } else { strikes }
-  match voter.seats[index].standing {
-    :healthy(now) => now == owed and owed < voter.plant.strikes_to_exclude
-    :excluded => owed == voter.plant.strikes_to_exclude
-    :probation(_, _) | :out => false
-  }
-}
-
-// Whatever the third does, two healthy channels that agree even by the two-channel rules get a
-// voted result, and neither is any worse off for it.
-spec fn spares_agreeing_channels(voter: Voter, before: [Seat; 3]) -> Bool {
-  every i in 0..3 {
-    every j in 0..3 {
-      if i != j and are_healthy_and_agree(voter.plant, before[i], before[j]) {
-        voter.latest.verdicts[i] is :agreed
-          and before[i].standing is :healthy(strikes)
-          and voter.seats[i].standing is :healthy(now)
-          and now <= strikes
-      }
-    }
-  }
-}
-
-spec fn has_agreeing_pair(plant: Plant, seats: [Seat; 3]) -> Bool {
-  any i in 0..3 { are_healthy_and_agree(plant, seats[i], seats[(i + 1) % 3]) }
-}
-
-spec fn are_healthy_and_agree(plant: Plant, a: Seat, b: Seat) -> Bool {
-  a.standing is :healthy(_)
-    and b.standing is :healthy(_)
-    and a.ballot is some(first)
-    and b.ballot is some(second)
-    and vote.in_agreement(plant, :pair, first.values, second.values)
-}
-
-spec fn keeps_health(before: Seat, after: Seat) -> Bool {
-  if before.standing is :healthy(_) { after.standing == before.standing }
 }
