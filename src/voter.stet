@@ -18,9 +18,14 @@ pub type Voter {
   pub readonly latest: Result,
   counted: List<Ballot> = [],  // The ballots that `latest` was voted from.
   pub readonly seats: [Seat; 3] = [Seat {}, Seat {}, Seat {}],
-  pub readonly trip: Cycle? = none,   // The cycle that tripped the voter, until that's reset.
-  pub readonly clock_stops: u64 = 0,  // The timer only asks if this has changed, so it may wrap.
-  was_stopped: Bool = false,          // Whether the open cycle's clock has ever been stopped.
+  pub readonly trip: Cycle? = none,  // The cycle that tripped the voter, until that's reset.
+
+  // It takes both of these to record a stopped clock. The count is never reset, so that the timer
+  // can tell a clock that has started again from the one that it was timing. It only asks if the
+  // count has changed, so that may wrap. The flag is for the open cycle alone, and keeps the last
+  // cycle's clock from running again for a late probation once this one's has stopped.
+  pub readonly clock_stops: u64 = 0,
+  was_stopped: Bool = false,
 }
   // **Cycles.** Waiting ballots are for the open cycle, and a result has the values that its own
   // cycle's give.
@@ -104,7 +109,7 @@ pub type Voter {
 
   // **The clock** has stopped exactly when a cycle that was under way no longer is, and has no
   // result.
-  claim every method except [stop_clock] { notes_each_stop(old self, self) }
+  claim every method { notes_each_stop(old self, self) }
 
 pub Voter is store.Row
 
@@ -207,7 +212,8 @@ pub fn Voter.submit(edit self, channel: Channel, ballot: Ballot) fails Refusal {
     @seats[i].ballot == if completes_cycle { none } else { kept }
   }
 
-  // A running clock waits for exactly the new ballots that would be taken or judged for its cycle.
+  // This defines `is_waiting_for`. A running clock waits for exactly the new ballots that would be
+  // taken or judged for its cycle.
   claim old @is_waiting_for(channel, ballot.cycle)
     == (old @awaited_cycle() == ballot.cycle
       and old @seat(channel).ballot is none
@@ -279,9 +285,18 @@ pub fn Voter.adopt(edit self, channel: Channel, cycle: Cycle, values: Values) fa
   if cycle != @latest.cycle { fail Refusal.stale }
   if values != @latest.outcome.values { fail Refusal.mismatch }
 
+  @withdraw_ballot(channel)
+  @seats[Int(channel)].standing = :probation(0, @open_cycle())
+}
+
+// The open cycle's clock stops if this was the only ballot that kept it running.
+fn Voter.withdraw_ballot(edit self, channel: Channel) {
   had_begun = @has_begun()
-  @seats[Int(channel)] = Seat { standing: :probation(0, @open_cycle()) }
-  if had_begun and not @has_begun() { @stop_clock() }
+  @seats[Int(channel)].ballot = none
+  if had_begun and not @has_begun() {
+    @clock_stops = @clock_stops +% 1
+    @was_stopped = true
+  }
 }
 
 // ## The operator's commands
@@ -333,9 +348,9 @@ pub fn Voter.remove(edit self, channel: Channel) {
 
   if @seat(channel).standing is :out { return }
 
-  had_begun = @has_begun()
+  @withdraw_ballot(channel)
   was_healthy = @seat(channel).standing is :healthy(_)
-  @seats[Int(channel)] = Seat { standing: :out }
+  @seats[Int(channel)].standing = :out
 
   // A probation that was judged against the last healthy channel is no better than that channel.
   if was_healthy and not has_healthy(@seats) {
@@ -344,7 +359,6 @@ pub fn Voter.remove(edit self, channel: Channel) {
     }
   }
 
-  if had_begun and not @has_begun() { @stop_clock() }
   if @has_all_ballots() { @publish() }
 }
 

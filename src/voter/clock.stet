@@ -31,6 +31,8 @@ pub fn Voter.awaited_cycle(self) -> Cycle? {
 }
 
 // Whether the clock is running for this cycle, and a ballot for it from this channel would count.
+// The claim that says exactly when is in `Voter.submit`, since it's about what that would do with
+// the ballot. Another, in `Voter.time_out`, says that no other channel is called missing.
 pub fn Voter.is_waiting_for(self, channel: Channel, cycle: Cycle) -> Bool {
   claim never panics except [next_cycle]
 
@@ -52,9 +54,4 @@ pub fn Voter.can_hold_up(self, channel: Channel) -> Bool {
     :probation(_, _) => not has_healthy(@seats)
     :excluded | :out => false
   }
-}
-
-fn Voter.stop_clock(edit self) {
-  @clock_stops = @clock_stops +% 1
-  @was_stopped = true
 }
