@@ -1,4 +1,4 @@
-// Why a request was refused. The client gets "ERR" and the case's name.
+// Why a request got an error. The client gets "ERR" and the case's name.
 pub type Refusal =
   | unknown  // There's no such command.
   | denied  // The first line wasn't HELLO with a valid token.
@@ -16,3 +16,4 @@ pub type Refusal =
   | stale  // The state to adopt is another cycle's, or the trip to reset isn't the one in force.
   | mismatch  // The state to adopt has other values.
   | unsafe  // A trip can be reset only while the latest result is held.
+  | down  // The store failed, so the request may or may not have taken effect.

@@ -1,4 +1,5 @@
-// Handles one connection. A reply shows only what's safely on disk.
+// A connection's life: signing in, taking a place in its client's share, passing requests on, and
+// being turned away.
 import error
 import net
 import tasks
@@ -6,20 +7,10 @@ import server/auth_throttle
 import server/config
 import server/listener
 import server/slots
-import server/store
-import ./channel { Ballot, Channel, Cycle }
-import ./extra_time { ExtraTime }
-import ./plant { Values }
-import ./protocol { Command }
+import ./protocol
 import ./refusal { Refusal }
+import ./requests
 import ./role { Role }
-import ./saving { SavingSubmits, SavingTimeout }
-import ./state { database }
-import ./timer
-import ./voter { Voter }
-
-// How much longer than the cycle's timeout a SUBMIT waits, to allow for a slow disk.
-const extra_patience = 5s
 
 // Each connection takes its turn at the processor, so a client with thousands could hold up a vote.
 const max_connections_per_share = 32
@@ -40,15 +31,17 @@ pub fn handle_connection(
   timeout: Duration,
 ) {
   // A request is handled only after a sign-in, and in the role that its token has.
-  claim before respond(from, _, _) {
+  claim before requests.respond(from, _, _) {
     last sign_in returned some(owner) and from == role.of_token(owner)
   }
 
-  // Until then, the client is sent nothing that depends on the tokens or on the voter.
+  // Until then, the client is sent nothing that depends on the tokens or on the voter. That takes
+  // two claims, since there are two ways to send. This one covers all that goes by the connection.
   claim before listener.Connection.send(_, bytes) {
     sign_in returned some(_) or bytes == "ERR denied\n" or bytes == "ERR long\n"
   }
 
+  // This one covers the line that `turn_away` writes straight to the socket in a crowd.
   claim before turn_away(_, line) {
     sign_in returned some(_) or line == "ERR denied\n" or line == "ERR long\n"
   }
@@ -73,6 +66,19 @@ fn converse(
   ) else :full
 }
 
+// Returns the name that the client's token belongs to.
+fn sign_in(edit connection: listener.Connection, tokens: config.Tokens) -> Text? {
+  claim if succeeds and result is some(owner) {
+    last auth_throttle.verify_token_text returned :valid(verified) and verified == owner
+  }
+
+  token = try protocol.parse_hello(connection.read_line(protocol.max_line_size))
+  match auth_throttle.verify_token_text(connection.socket, token, tokens) {
+    :valid(name) => name
+    :invalid | :try_later => none
+  }
+}
+
 // Each channel and the operator has a sixth of the listener's room, the observers have one between
 // them, and refused clients have a twelfth. That leaves a twelfth for those yet to sign in.
 fn share_limit(one_in: Int) -> slots.Limit {
@@ -82,19 +88,19 @@ fn share_limit(one_in: Int) -> slots.Limit {
 
 fn serve(edit connection: listener.Connection, client: Role, timeout: Duration) -> Refusal {
   connection.idle_timeout = forever  // A bench may stand still. TCP keepalive drops a dead client.
-  connection.send(status())
+  connection.send(requests.status())
   connection.flush()
   loop {
     connection.mark_idle()
     line = connection.read_line(protocol.max_line_size)
-    reply = respond(client, line, timeout) catch e {
+    reply = requests.respond(client, line, timeout) catch e {
       match e {
         // The client may be speaking another protocol, so its later lines mustn't run as commands.
         Refusal(:unknown) => return :unknown
         Refusal(reason) => protocol.format_refusal(reason)
         error.Error(failure) => {
           Log.line("can't use the store: {failure}")
-          "ERR down\n"
+          protocol.format_refusal(:down)
         }
       }
     }
@@ -140,113 +146,4 @@ pub fn send_goodbye(socket: net.Conn, reason: listener.EndReason) {
     :full | :too_long | :idle | :closed => Net.close(socket)
     :draining | :stopped(_) | :aborted => {}
   }
-}
-
-// Returns the name that the client's token belongs to.
-fn sign_in(edit connection: listener.Connection, tokens: config.Tokens) -> Text? {
-  claim if succeeds and result is some(owner) {
-    last auth_throttle.verify_token_text returned :valid(verified) and verified == owner
-  }
-
-  token = try protocol.parse_hello(connection.read_line(protocol.max_line_size))
-  match auth_throttle.verify_token_text(connection.socket, token, tokens) {
-    :valid(name) => name
-    :invalid | :try_later => none
-  }
-}
-
-fn respond(client: Role, line: [u8], timeout: Duration) -> Text {
-  // The voter gets just what was asked, and only in the client's own name, if it's a channel.
-  claim before submit(sender, sent, _) {
-    client == :controller(sender) and last protocol.parse returned :submit(asked) and asked == sent
-  }
-
-  claim before adopt(sender, adopted_cycle, adopted) {
-    client == :controller(sender)
-      and last protocol.parse returned :adopt(asked_cycle, asked)
-      and asked_cycle == adopted_cycle
-      and asked == adopted
-  }
-
-  claim before operate(given) {
-    client is :operator and last protocol.parse returned :operate(asked) and asked == given
-  }
-
-  claim never uses state.change_voter except [submit, adopt, operate]
-  claim never uses Voter.reset except [operate]
-  claim never uses Voter.remove except [operate]
-  claim never uses Voter.restore except [operate]
-  claim never uses Voter.time_out
-  claim never uses ExtraTime except [submit]
-  claim never uses SavingSubmits except [submit]
-  claim never uses SavingTimeout except [submit]
-
-  request = protocol.parse(database.state().current().plant, line)
-  match request {
-    :status => status()
-    :result(cycle) => report(cycle)
-    :submit(ballot) => submit(client.own_channel(), ballot, timeout)
-    :adopt(cycle, values) => adopt(client.own_channel(), cycle, values)
-    :operate(command) => if client is :operator { operate(command) } else { fail Refusal.forbidden }
-  }
-}
-
-fn submit(from: Channel, ballot: Ballot, timeout: Duration) -> Text {
-  claim before Voter.submit(_, sender, sent) { sender == from and sent == ballot }
-  claim before timer.save_submit(sender, cycle, _) { sender == from and cycle == ballot.cycle }
-  claim never uses ExtraTime except [timer.save_submit]
-  claim never uses SavingSubmits except [timer.save_submit]
-  claim never uses SavingTimeout except [timer.save_submit]
-  claim never uses Voter.adopt
-  claim before report(cycle) { cycle == ballot.cycle }
-
-  timer.save_submit(
-    from,
-    ballot.cycle,
-    () => state.change_voter(voter => voter.submit(from, ballot)),
-  )
-  if not state.wait_until(timeout + extra_patience, voter => voter.latest.cycle >= ballot.cycle) {
-    fail Refusal.pending
-  }
-
-  report(ballot.cycle)
-}
-
-fn adopt(from: Channel, cycle: Cycle, values: Values) -> Text {
-  claim before Voter.adopt(_, sender, adopted_cycle, adopted) {
-    sender == from and adopted_cycle == cycle and adopted == values
-  }
-
-  claim never uses Voter.submit
-
-  state.change_voter(voter => voter.adopt(from, cycle, values))
-  status()
-}
-
-fn operate(command: Command) -> Text {
-  claim before Voter.reset(_, cycle) { command == :reset(cycle) }
-  claim before Voter.remove(_, named) { command == :remove(named) }
-  claim before Voter.restore(_, named) { command == :restore(named) }
-  claim never uses Voter.submit
-  claim never uses Voter.adopt
-
-  state.change_voter(voter => match command {
-    :reset(cycle) => voter.reset(cycle)
-    :remove(named) => voter.remove(named)
-    :restore(named) => voter.restore(named)
-  })
-
-  status()
-}
-
-fn status() -> Text {
-  saved = database.state()
-  protocol.format_reply(saved.current(), saved.current().latest)
-}
-
-fn report(cycle: Cycle) -> Text {
-  store.read_state(database.state(), saved => {
-    result = saved.result(cycle) else fail Refusal.pending
-    protocol.format_reply(saved.current(), result)
-  })
 }
