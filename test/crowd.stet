@@ -1,5 +1,5 @@
-// Runs the built voter among 500 refused clients that ignore its replies and keep sending. That's
-// more than it has room for with the usual limit on open files.
+// Runs the built voter out of connections, which a simulated one never does. No crowd of other
+// clients, signed in or refused, may keep a channel or the operator out.
 //
 // This starts in an empty folder, with the program's path in PROGRAM and a free port in PORT.
 import exec
@@ -7,8 +7,63 @@ import io
 import net
 import settings
 import tasks
-import ./harness { Client, channels, connect, example_plant, operator, sign_in, start_voter, token }
+import ./harness {
+  Client, channels, connect, example_plant, observers, operator, sign_in, start_voter,
+  take_connections, token,
+}
+import ./large_plant { Plant, run_cycle }
 
+// ## Clients that have signed in
+
+const valves_only = Plant { pressure_count: 0 }
+
+// C is excluded and then leaks connections. B still has to be able to reconnect and vote.
+fn check_leak_spares_others(port: net.Port) {
+  valves_only.write_config()
+  voter = start_voter(port, "data-leak")
+  var controllers = channels.map(channel => sign_in(port, channel))
+  for cycle in 1..=13 { run_cycle(valves_only, edit controllers, cycle) }
+
+  _leaked = take_connections(port, "C")
+  controllers[1] = sign_in(port, "B")
+  run_cycle(valves_only, edit controllers[..2], 14)
+  _ = exec.stop(voter, :kill, 10s)
+}
+
+// Whatever all of the other clients take between them, a channel can sign in and be counted.
+fn check_channel_gets_in(port: net.Port, channel: Str, file_limit: Int) {
+  valves_only.write_config()
+  voter = start_voter(port, "data-crowd-{channel}-{file_limit}", file_limit)
+  request = "SUBMIT 1 {valves_only.voted_values(1)}"
+  others = channels.filter(name => name != channel) + [operator] + observers
+  var crowd = others.flat_map(name => take_connections(port, name))
+
+  // The controllers' connections now wait for the result, and the observers' go back to being idle.
+  for edit client in crowd {
+    client.connection.send("{request}\n")
+    client.connection.flush()
+  }
+
+  var latecomer = sign_in(port, channel)
+  if latecomer.ask(request)[0] != valves_only.expected_result(1) {
+    panic("{channel} wasn't counted")
+  }
+
+  _ = exec.stop(voter, :kill, 10s)
+}
+
+// Nor can the channels and the observers keep the operator out.
+fn check_operator_gets_in(port: net.Port, file_limit: Int) {
+  valves_only.write_config()
+  voter = start_voter(port, "data-late-operator-{file_limit}", file_limit)
+  _crowd = (channels + observers).flat_map(name => take_connections(port, name))
+  _ = sign_in(port, operator)
+  _ = exec.stop(voter, :kill, 10s)
+}
+
+// ## Refused clients that ignore the replies and keep sending
+
+// That's more than the voter has room for with the usual limit on open files.
 const crowd_size = 500
 const crowd_time = 10s
 const fifty = "separator=50 inlet=open blowdown=closed"
@@ -68,8 +123,7 @@ fn vote_in_crowd(port: net.Port, edit controllers: [Client]) {
   }
 }
 
-fn main() {
-  port = settings.port("PORT") else panic("PORT isn't set")
+fn check_vote_goes_on_in_crowd(port: net.Port) {
   io.save("plant.json", example_plant)
   hello = "HELLO {token("observer-0")}\n"
   openings: List<Text> = [hello, "HELLO wrong\n", "{hello}PING\n", "x".repeat(70_000) + "\n"]
@@ -80,4 +134,15 @@ fn main() {
     tasks.cancel_when(() => vote_in_crowd(port, edit controllers), () => run_crowd(port, opening))
     _ = exec.stop(voter, :kill, 10s)
   }
+}
+
+fn main() {
+  port = settings.port("PORT") else panic("PORT isn't set")
+  check_leak_spares_others(port)
+  for file_limit in [harness.usual_file_limit, 256] {
+    for channel in channels { check_channel_gets_in(port, channel, file_limit) }
+    check_operator_gets_in(port, file_limit)
+  }
+
+  check_vote_goes_on_in_crowd(port)
 }
